@@ -20,11 +20,24 @@ pub data Clues {
 pub fn Clues.rows(self) -> Size { @chords.size }
 pub fn Clues.columns(self) -> Size { @contours.size }
 
+pub fn Clues.contains(self, spot: Spot) -> Bool { spot.row < @rows() and spot.column < @columns() }
+
 // Every spot of the grid, in reading order.
 pub fn Clues.spots(self) -> List<Spot> {
+  claim every spot: Spot { result.has(spot) == @contains(spot) }
+
   var spots = List<Spot>()
   for row in 0..@rows() {
-    for column in 0..@columns() { spots.push(Spot { row, column }) }
+    invariant every spot: Spot { spots.has(spot) == (@contains(spot) and spot.row < row) }
+
+    for column in 0..@columns() {
+      invariant every spot: Spot {
+        spots.has(spot)
+          == (@contains(spot) and (spot.row < row or (spot.row == row and spot.column < column)))
+      }
+
+      spots.push(Spot { row, column })
+    }
   }
 
   spots

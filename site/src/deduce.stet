@@ -58,7 +58,7 @@ fn fits_elsewhere(row: [List<Note>], column: Int, note: Note) -> Bool {
 
 pub fn objection(clues: Clues, options: Options, spot: Spot, note: Note) -> Objection? {
   proved require has_shape(options, clues.rows(), clues.columns())
-  proved require spot.row < clues.rows() and spot.column < clues.columns()
+  proved require clues.contains(spot)
 
   // A right note is never crossed out.
   claim every grid: Grid {
@@ -89,7 +89,7 @@ pub fn objection(clues: Clues, options: Options, spot: Spot, note: Note) -> Obje
 // The notes of one icicle that there's no objection to.
 pub fn survivors(clues: Clues, options: Options, spot: Spot) -> List<Note> {
   proved require has_shape(options, clues.rows(), clues.columns())
-  proved require spot.row < clues.rows() and spot.column < clues.columns()
+  proved require clues.contains(spot)
   claim every grid: Grid {
     if obeys(grid, clues) and allows(options, grid, clues) {
       result.has(grid[spot.row][spot.column])
@@ -104,6 +104,7 @@ pub fn survivors(clues: Clues, options: Options, spot: Spot) -> List<Note> {
         notes.has(grid[spot.row][spot.column]) or before[at..].has(grid[spot.row][spot.column])
       }
     }
+
     if objection(clues, options, spot, note) is none { notes.push(note) }
   }
 
