@@ -1,0 +1,21 @@
+import ./helpers { all_answers }
+
+expect titles.size == song_count
+expect Choir.all.flat_map(songs_for) == List.filled_by(song_count, i => i + 1)
+
+test "a song has its choir's shape, and trying every order finds just its answer" {
+  song = each(1..=song_count)
+  puzzle = compose(song)
+  expect puzzle.clues.rows() == choir_of(song).rows
+  expect puzzle.clues.columns() == choir_of(song).columns
+  expect all_answers(puzzle.clues) == [puzzle.answer]
+}
+
+test "no song has a starting note that it could do without" {
+  clues = compose(each(1..=song_count)).clues
+  for spot, _ in clues.starting_notes {
+    var fewer = copy clues
+    _ = fewer.starting_notes.swap_remove(spot)
+    expect all_answers(fewer).size > 1
+  }
+}
