@@ -1,0 +1,103 @@
+// A puzzle, together with what the player has done to it.
+import json { Json }
+import ./clues { Clues, Grid, Spot, has_shape, obeys }
+import ./puzzle { Puzzle }
+import ./scale { Note, step_between }
+
+// The player's own marks. Any value is safe with any puzzle, so saved work needs no checking.
+pub data Work { tuned: Map<Spot, Note> = Map() }
+
+pub Work is Json
+
+pub data Board { puzzle: Puzzle, work: Work = Work {} }
+
+pub fn Board.clues(self) -> read Clues { @puzzle.clues }
+
+pub fn Board.is_starting_note(self, spot: Spot) -> Bool { @puzzle.clues.starting_notes.has(spot) }
+
+// What an icicle sings, or none if it's still silent.
+pub fn Board.note_at(self, spot: Spot) -> Note? {
+  claim if @puzzle.clues.starting_notes.get(spot) is some(note) { result == some(note) }
+
+  @puzzle.clues.starting_notes.get(spot) else @work.tuned.get(spot)
+}
+
+// Gives an icicle a note, or silences it.
+pub fn Board.tune(edit self, spot: Spot, note: Note?) {
+  claim if not @is_starting_note(spot) { @note_at(spot) == note }
+  claim if @is_starting_note(spot) { identical(self, old self) }
+  claim every other: Spot {
+    other == spot or @note_at(other) == (old self).note_at(other)
+  }
+
+  if @is_starting_note(spot) { return }
+  match note {
+    some(chosen) => @work.tuned[spot] = chosen
+    none => _ = @work.tuned.swap_remove(spot)
+  }
+}
+
+pub fn Board.row_notes(self, row: Size) -> List<Note?> {
+  List.filled_by(@clues().columns(), column => @note_at(Spot { row, column }))
+}
+
+pub fn Board.column_notes(self, column: Size) -> List<Note?> {
+  List.filled_by(@clues().rows(), row => @note_at(Spot { row, column }))
+}
+
+pub fn Board.silent_spots(self) -> List<Spot> {
+  @clues().spots().filter(spot => @note_at(spot) is none)
+}
+
+spec fn sings(board: Board, grid: Grid) -> Bool {
+  has_shape(grid, board.clues().rows(), board.clues().columns())
+    and every row in 0..board.clues().rows() {
+      every column in 0..board.clues().columns() {
+        board.note_at(Spot { row, column }) == some(grid[row][column])
+      }
+    }
+}
+
+pub fn Board.is_thawed(self) -> Bool {
+  // The ice never thaws early, and it never refuses a grid that obeys the clues.
+  claim if result { sings(self, @puzzle.answer) }
+  claim every grid: Grid {
+    if sings(self, grid) { result == obeys(grid, @clues()) }
+  }
+
+  for row, notes in @puzzle.answer {
+    for column, note in notes {
+      if @note_at(Spot { row, column }) != some(note) { return false }
+    }
+  }
+
+  true
+}
+
+// Whether another icicle in the row sings the same note. Seeing that gives no clue away.
+pub fn Board.is_doubled(self, spot: Spot) -> Bool {
+  note = @note_at(spot) else return false
+  for column in 0..@clues().columns() {
+    if column != spot.column and @note_at(Spot { ..spot, column }) == some(note) { return true }
+  }
+
+  false
+}
+
+pub fn Board.matches_chord(self, row: Size) -> Bool {
+  notes = @row_notes(row)
+  chord = @clues().chords[row]
+  Note.all.all(
+    note => notes.count(sung => sung == some(note)) == if chord.has(note) { 1 } else { 0 }
+  )
+}
+
+pub fn Board.matches_whistle(self, column: Size) -> Bool {
+  for row, step in @clues().contours[column] {
+    from = @note_at(Spot { row, column }) else return false
+    to = @note_at(Spot { row: row + 1, column }) else return false
+    if step_between(from, to) != step { return false }
+  }
+
+  true
+}
