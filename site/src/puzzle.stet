@@ -1,5 +1,5 @@
 // A puzzle is a set of clues that exactly one grid obeys.
-import ./clues { Clues, Grid, Spot, is_singable, obeys }
+import ./clues { Clues, Grid, Spot, chord_of, is_singable, obeys }
 import ./deduce { deduce }
 
 pub spec fn is_only_answer(answer: Grid, clues: Clues) -> Bool {
@@ -10,6 +10,7 @@ pub spec fn is_only_answer(answer: Grid, clues: Clues) -> Bool {
 
 pub type Puzzle { pub readonly clues: Clues, pub readonly answer: Grid }
   claim is_only_answer(@answer, @clues)
+  claim @clues.chords == @answer.map(row => chord_of(row))
 
 // Every icicle begins as a starting note. Each is then taken away, in the order that's given, if
 // the rest can still be worked out without it.
@@ -19,7 +20,7 @@ pub fn Puzzle.new(answer: Grid, order: [Spot]) -> Puzzle {
 
   var clues = with_every_note(answer)
   for spot in order {
-    invariant is_only_answer(answer, clues)
+    invariant is_only_answer(answer, clues) and clues.chords == Clues.of(answer).chords
 
     var fewer = clues
     _ = fewer.starting_notes.swap_remove(spot)
@@ -31,12 +32,12 @@ pub fn Puzzle.new(answer: Grid, order: [Spot]) -> Puzzle {
 
 fn with_every_note(answer: Grid) -> Clues {
   proved require is_singable(answer)
-  claim is_only_answer(answer, result)
+  claim is_only_answer(answer, result) and result.chords == Clues.of(answer).chords
 
   var clues = Clues.of(answer)
   spots = clues.spots()
   for at, spot in spots {
-    invariant obeys(answer, clues)
+    invariant obeys(answer, clues) and clues.chords == Clues.of(answer).chords
     invariant every done in spots[..at] { clues.starting_notes.has(done) }
 
     clues.starting_notes[spot] = answer[spot.row][spot.column]

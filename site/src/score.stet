@@ -1,0 +1,94 @@
+// What each clue sounds like. A score is plain data, so claims can say what it gives away.
+import ./clues { Spot }
+import ./puzzle { Puzzle }
+import ./scale { Note, Step, step_between }
+
+// Pitches are in cents above do.
+pub type Sound = chime(cents: Int) | slide(from: Int, to: Int)
+
+// Whoever is shown making a sound. A bird whistles the step that leads down to a spot.
+pub type Singer = icicle(Spot) | bell(row: Size) | bird(Spot)
+
+// All of a beat's sounds start at the same instant.
+pub data Beat { sounds: List<Sound>, singers: List<Singer>, length: Duration }
+
+pub type Score = List<Beat>
+
+pub const octave = 1200
+
+// Every slide starts here, in the gap between mi and sol, an octave above the icicles.
+const whistle_start = octave + 550
+const whistle_reach = 450
+
+pub fn chime_of(note: Note) -> Sound { :chime(note.cents) }
+
+pub fn chord_score(chord: [Note], row: Size) -> Score {
+  claim result.size == 1 and result[0].sounds == chord.map(chime_of)
+
+  [Beat { sounds: chord.map(chime_of), singers: [:bell(row)], length: 1400ms }]
+}
+
+// At least a semitone from every note of the scale, in any octave.
+spec fn is_off_the_scale(cents: Int) -> Bool {
+  every note: Note {
+    100 <= (cents - note.cents).floor_mod(octave) <= octave - 100
+  }
+}
+
+// Each step slides from the same pitch by the same amount, so it doesn't even tell how far the
+// melody moves.
+fn slide_for(step: Step) -> Sound {
+  claim result is :slide(from, to)
+    and (to > from) == (step == :higher)
+    and (to < from) == (step == :lower)
+    and is_off_the_scale(from)
+    and is_off_the_scale(to)
+
+  match step {
+    :higher => :slide(whistle_start, whistle_start + whistle_reach)
+    :lower => :slide(whistle_start, whistle_start - whistle_reach)
+    :same => :slide(whistle_start, whistle_start)
+  }
+}
+
+pub fn whistle_score(steps: [Step], column: Size) -> Score {
+  claim result.size == steps.size
+  claim every i, beat in result { beat.sounds == [slide_for(steps[i])] }
+
+  List.filled_by(steps.size, i => Beat {
+    sounds: [slide_for(steps[i])],
+    singers: [:bird(Spot { row: i + 1, column })],
+    length: 850ms,
+  })
+}
+
+// Two rows that have the same notes, in whatever order, sound and look the same.
+pub proof fn chord_conceals_order(a: Puzzle, b: Puzzle, row: Size) {
+  require row < a.answer.size and row < b.answer.size
+  require every note: Note { a.answer[row].has(note) == b.answer[row].has(note) }
+  claim chord_score(a.clues.chords[row], row) == chord_score(b.clues.chords[row], row)
+
+  prove a.clues.chords[row] == b.clues.chords[row]
+}
+
+spec fn step_down_to(puzzle: Puzzle, row: Int, column: Int) -> Step {
+  step_between(puzzle.answer[row - 1][column], puzzle.answer[row][column])
+}
+
+// Two columns that rise and fall alike sound and look the same, whatever their pitches.
+pub proof fn whistle_conceals_pitches(a: Puzzle, b: Puzzle, column: Size) {
+  require a.answer.size == b.answer.size
+  require column < a.clues.columns() and column < b.clues.columns()
+  require every row in 1..a.answer.size {
+    step_down_to(a, row, column) == step_down_to(b, row, column)
+  }
+
+  claim whistle_score(a.clues.contours[column], column)
+    == whistle_score(b.clues.contours[column], column)
+
+  prove every row in 1..a.answer.size {
+    a.clues.contours[column][row - 1] == b.clues.contours[column][row - 1]
+  }
+
+  prove a.clues.contours[column] == b.clues.contours[column]
+}
