@@ -1,0 +1,108 @@
+.page {
+  /* The height that the grid has to leave for everything else. */
+  --around-grid: 14rem;
+  display: grid;
+  grid-template-rows: auto 1fr;
+  min-height: 100dvh;
+  background: none;
+  color: var(--snow);
+}
+
+header {
+  display: flex;
+  align-items: center;
+  gap: 0.25rem;
+  padding: 0.75rem 1.5rem;
+}
+
+h1 {
+  margin: 0 auto 0 0;
+  font-size: 1.6rem;
+  font-weight: 400;
+  font-style: italic;
+  white-space: nowrap;
+}
+
+main {
+  display: grid;
+  grid-template: ". ." 1fr "stage title" auto "stage desk" auto ". ." 1fr / minmax(0, 42rem) 22rem;
+  justify-content: center;
+  column-gap: 2rem;
+  padding: 0 1.5rem 1rem;
+}
+
+.stage {
+  grid-area: 1 / 1 / -1;
+  align-self: center;
+  container-type: inline-size;
+}
+
+hgroup {
+  grid-area: title;
+  margin: 0 0 0.75rem;
+  padding-inline: 0.25rem;
+}
+
+hgroup p {
+  margin: 0;
+  color: var(--frost);
+  font-size: 0.75rem;
+  letter-spacing: 0.12em;
+  text-transform: uppercase;
+}
+
+h2 {
+  margin: 0;
+  font-family: var(--font-heading);
+  font-size: 2.1rem;
+  font-weight: 400;
+}
+
+.desk {
+  grid-area: desk;
+  display: grid;
+  gap: 0.9rem;
+  padding: 1.1rem;
+  border: 1px solid var(--glass-edge);
+  border-radius: 1.25rem;
+  background: rgb(12 22 58 / 0.82);
+}
+
+/* On a phone, the notes stay under the thumb while the grid scrolls behind them. */
+@media (max-width: 52rem) {
+  .page { --around-grid: 25.5rem; }
+  header { padding: 0.4rem 0.4rem 0 0.9rem; }
+  h1 { font-size: 1.2rem; }
+
+  main {
+    grid-template: "title" auto "stage" 1fr "desk" auto / minmax(0, 1fr);
+    padding: 0;
+  }
+
+  .stage {
+    grid-area: stage;
+    margin-inline: 0.4rem;
+  }
+
+  hgroup {
+    display: flex;
+    flex-direction: row-reverse;
+    align-items: baseline;
+    justify-content: space-between;
+    margin: 0;
+    padding-inline: 0.9rem;
+  }
+
+  h2 { font-size: 1.1rem; }
+
+  .desk {
+    position: sticky;
+    z-index: 3;
+    bottom: 0;
+    gap: 0.4rem;
+    padding: 0.6rem 0.75rem 0.4rem;
+    border-width: 1px 0 0;
+    border-radius: 1.1rem 1.1rem 0 0;
+    background: rgb(12 22 58 / 0.96);
+  }
+}

@@ -1,0 +1,16 @@
+// Steps that the page tests share. Rows and columns count from 1, as they do on the page.
+import test_tabs { BrowserTab, css }
+
+pub fn icicle(row: Int, column: Int) -> Text { css("#icicle-{row - 1}-{column - 1}") }
+
+pub fn press_note(tab: BrowserTab, name: Str) { tab.click(css(".note[data-note={name}]")) }
+
+pub fn tune(tab: BrowserTab, row: Int, column: Int, name: Str) {
+  tab.click(icicle(row, column))
+  press_note(tab, name)
+}
+
+// The note that's drawn on each icicle, in reading order, with a dash for one that's silent.
+pub fn drawn_notes(tab: BrowserTab) -> Text {
+  tab.texts(css(".icicle > svg")).map(name => if name.is_empty() { "-" } else { name }).join(" ")
+}
