@@ -3,6 +3,10 @@ import ./controls
 import ./game
 import ./grid { Grid }
 import ./songbook
+import ./speaker { Speaker }
+import ./synth { Synth }
+
+with Speaker = Synth {}
 
 view Page() {
   <div class="page dark">

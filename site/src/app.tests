@@ -1,8 +1,9 @@
 // The answer to the first song is mi la, mi re, sol la, and the last la is its starting note.
-import test_tabs { css, open_tab }
-import ./player { drawn_notes, icicle, tune }
+import test_tabs { css, open_tab, wait }
+import ./player { Ear, drawn_notes, icicle, last_heard, tune }
+import ./speaker { Speaker }
 
-with test_tabs
+with test_tabs, Speaker = Ear {}
 
 test "the page opens on a silent grid, apart from its starting note" {
   tab = open_tab("/")
@@ -35,4 +36,17 @@ test "a note that's twice in a row is marked until one of them changes" {
   expect tab.name_of(icicle(3, 1)) == "Row 3, column 1: la, twice in its row"
   tune(tab, 3, 1, "do")
   expect tab.count(css(".doubled")) == 0
+}
+
+test "an icicle sings when it's tuned or pressed, unless it's silent" {
+  tab = open_tab("/")
+  tab.click(icicle(1, 2))
+  expect last_heard() == []
+  tab.click("sol")
+  expect last_heard() == [[:chime(700)]]
+  tab.click(icicle(3, 2))
+  expect last_heard() == [[:chime(900)]]
+  expect tab.texts(css(".singing")) == ["la"]
+  wait(1s)
+  expect tab.count(css(".singing")) == 0
 }

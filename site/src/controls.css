@@ -22,6 +22,7 @@
   transition: translate 0.1s, filter 0.3s;
 }
 
+.note.ringing { filter: drop-shadow(0 0 0.6rem var(--tint)); }
 .note:active { translate: 0 2px; }
 
 .tools {

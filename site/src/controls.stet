@@ -1,6 +1,7 @@
 // The five notes, and the tools that go with them.
 import icons { Icon }
 import ./game
+import ./playback
 import ./scale { Note }
 
 pub view Notes() {
@@ -10,7 +11,8 @@ pub view Notes() {
         class="plain note"
         data-note={note.name}
         style.--rank={Int(note)}
-        on.click={game.tune(note)}
+        on.click={game.press(note)}
+        class.ringing={playback.singers.has(:bar(note))}
       >
         {note.name}
       </button>

@@ -2,6 +2,7 @@
 import ./clues { Spot }
 import ./game
 import ./icicle { Icicle }
+import ./playback
 
 pub view Grid() {
   <div
@@ -39,7 +40,11 @@ view Cell(spot: Spot) {
       aria-current={if @is_selected { "true" }}
       on.click={game.select(spot)}
     >
-      <Icicle note={game.board.note_at(spot)} has_scarf={game.board.is_starting_note(spot)}/>
+      <Icicle
+        note={game.board.note_at(spot)}
+        has_scarf={game.board.is_starting_note(spot)}
+        is_singing={playback.singers.has(:icicle(spot))}
+      />
     </button>
   </div>
 }

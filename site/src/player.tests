@@ -1,5 +1,7 @@
 // Steps that the page tests share. Rows and columns count from 1, as they do on the page.
 import test_tabs { BrowserTab, css }
+import ./score { Score, Sound }
+import ./speaker { Speaker }
 
 pub fn icicle(row: Int, column: Int) -> Text { css("#icicle-{row - 1}-{column - 1}") }
 
@@ -13,4 +15,17 @@ pub fn tune(tab: BrowserTab, row: Int, column: Int, name: Str) {
 // The note that's drawn on each icicle, in reading order, with a dash for one that's silent.
 pub fn drawn_notes(tab: BrowserTab) -> Text {
   tab.texts(css(".icicle > svg")).map(name => if name.is_empty() { "-" } else { name }).join(" ")
+}
+
+pub data Ear {}
+
+pub Ear is Speaker {
+  fn play(self, _score: Score) {}
+  fn hush(self) {}
+}
+
+// The sounds of each beat in the latest score.
+pub fn last_heard() -> List<List<Sound>> {
+  call = Speaker.play.calls.last() else return []
+  call.args.score.map(beat => beat.sounds)
 }

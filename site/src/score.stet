@@ -7,7 +7,7 @@ import ./scale { Note, Step, step_between }
 pub type Sound = chime(cents: Int) | slide(from: Int, to: Int)
 
 // Whoever is shown making a sound. A bird whistles the step that leads down to a spot.
-pub type Singer = icicle(Spot) | bell(row: Size) | bird(Spot)
+pub type Singer = icicle(Spot) | bar(Note) | bell(row: Size) | bird(Spot)
 
 // All of a beat's sounds start at the same instant.
 pub data Beat { sounds: List<Sound>, singers: List<Singer>, length: Duration }
@@ -21,6 +21,10 @@ const whistle_start = octave + 550
 const whistle_reach = 450
 
 pub fn chime_of(note: Note) -> Sound { :chime(note.cents) }
+
+pub fn solo(note: Note, singer: Singer) -> Beat {
+  Beat { sounds: [chime_of(note)], singers: [singer], length: 600ms }
+}
 
 pub fn chord_score(chord: [Note], row: Size) -> Score {
   claim result.size == 1 and result[0].sounds == chord.map(chime_of)
