@@ -1,4 +1,5 @@
 // The Icicle Choir: a grid of pitches to fill in by ear.
+import widgets/tooltips
 import ./controls
 import ./game
 import ./grid { Grid }
@@ -22,5 +23,6 @@ view Page() {
         <controls.Tools/>
       </div>
     </main>
+    <tooltips.Tooltips/>
   </div>
 }

@@ -2,7 +2,9 @@
 import ./board { Board, Work }
 import ./clues { Spot }
 import ./playback
+import ./rehearsal
 import ./scale { Note }
+import ./score
 import ./songbook { Song }
 
 pub var song: Song = 1
@@ -32,3 +34,12 @@ pub fn tune(note: Note?) {
   changed.tune(@selected, note)
   @work = changed.work
 }
+
+pub fn ring_chord(row: Size) { playback.perform(score.chord_score(@clues.chords[row], row)) }
+
+pub fn whistle(column: Size) {
+  playback.perform(score.whistle_score(@clues.contours[column], column))
+}
+
+pub fn rehearse_row(row: Size) { playback.perform(rehearsal.row_score(@board, row)) }
+pub fn rehearse_column(column: Size) { playback.perform(rehearsal.column_score(@board, column)) }

@@ -9,10 +9,20 @@
   user-select: none;
 }
 
+.birds,
+.ledge,
+.echoes {
+  display: grid;
+  grid-template-columns: var(--clue-width) repeat(var(--columns), var(--cell-width)) var(--echo-width);
+}
+
+.birds > :global(:first-child),
+.echoes > :first-child {
+  grid-column: 2;
+}
+
 .ledge {
   position: relative;
-  display: grid;
-  grid-template-columns: repeat(var(--columns), var(--cell-width));
   height: var(--cell-height);
 }
 
@@ -21,13 +31,37 @@
   content: "";
   position: absolute;
   z-index: 1;
-  inset: -0.2rem 0 auto;
+  inset: -0.2rem calc(var(--echo-width) - 0.4rem) auto 0.4rem;
   height: 0.7rem;
   border-radius: 1rem 1.4rem 0.5rem 0.6rem / 0.8rem 0.8rem 0.4rem 0.4rem;
   background: linear-gradient(#fff 35%, #b4cdf2);
   box-shadow: 0 2px 6px rgb(4 10 40 / 0.45);
   pointer-events: none;
 }
+
+.chord {
+  display: grid;
+  align-content: start;
+  justify-items: center;
+  padding-top: 0.3rem;
+}
+
+.echo {
+  display: grid;
+  place-content: center;
+  place-self: center;
+  width: min(var(--echo-width), 2.4rem);
+  height: min(var(--echo-width), 2.4rem);
+  min-height: 0;
+  padding: 0;
+  border: 1px solid var(--glass-edge);
+  border-radius: 50%;
+  background: rgb(12 22 58 / 0.55);
+  color: var(--snow);
+}
+
+.echo:disabled { opacity: 0.35; }
+.echo:enabled:hover { border-color: var(--gold); color: var(--gold); }
 
 .cell {
   position: relative;

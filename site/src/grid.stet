@@ -1,8 +1,11 @@
-// The ledges of icicles.
+// The ledges of icicles, with a bell for each row and a bird for each column.
+import icons { Icon }
+import ./callers { Bell, Bird }
 import ./clues { Spot }
 import ./game
 import ./icicle { Icicle }
 import ./playback
+import ./scale { Note }
 
 pub view Grid() {
   <div
@@ -12,12 +15,45 @@ pub view Grid() {
     style.--rows={game.clues.rows()}
     style.--columns={game.clues.columns()}
   >
-    for row in 0..game.clues.rows() {
-      <div class="ledge">
-        for column in 0..game.clues.columns() { <Cell spot={Spot { row, column }}/> }
-      </div>
-    }
+    <div class="birds">
+      for column in 0..game.clues.columns() { <Bird column={column}/> }
+    </div>
+    for row in 0..game.clues.rows() { <Row row={row}/> }
+    <div class="echoes">
+      for column in 0..game.clues.columns() {
+        <Echo
+          label="Hear your column {column + 1}"
+          notes={game.board.column_notes(column)}
+          on.press={game.rehearse_column(column)}
+        />
+      }
+    </div>
   </div>
+}
+
+view Row(row: Size) {
+  <div class="ledge">
+    <div class="chord"><Bell row={row}/></div>
+    for column in 0..game.clues.columns() { <Cell spot={Spot { row, column }}/> }
+    <Echo
+      label="Hear your row {row + 1}"
+      notes={game.board.row_notes(row)}
+      on.press={game.rehearse_row(row)}
+    />
+  </div>
+}
+
+// Plays the player's own notes in a row or a column, once there are any.
+view Echo(label: Str, notes: List<Note?>, on.press) {
+  <button
+    class="plain echo"
+    aria-label={label}
+    data-tip={label}
+    disabled={notes.all(note => note is none)}
+    on.click={on.press()}
+  >
+    <Icon name={icons.ear}/>
+  </button>
 }
 
 fn describe(spot: Spot) -> Text {
