@@ -20,6 +20,7 @@ view Page() {
       </hgroup>
       <div class="desk">
         <controls.Notes/>
+        <controls.Modes/>
         <controls.Tools/>
       </div>
     </main>

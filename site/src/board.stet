@@ -1,11 +1,16 @@
 // A puzzle, together with what the player has done to it.
 import json { Json }
-import ./clues { Clues, Grid, Spot, has_shape, obeys }
+import ./clues { Clues, Grid, Spot, chord_of, has_shape, obeys }
 import ./puzzle { Puzzle }
 import ./scale { Note, step_between }
 
+// Notes can be penciled beside an icicle, or on the slate under a row's bell.
+pub type Place = icicle(Spot) | slate(row: Size)
+
+pub Place is Json
+
 // The player's own marks. Any value is safe with any puzzle, so saved work needs no checking.
-pub data Work { tuned: Map<Spot, Note> = Map() }
+pub data Work { tuned: Map<Spot, Note> = Map(), penciled: Map<Place, List<Note>> = Map() }
 
 pub Work is Json
 
@@ -34,6 +39,30 @@ pub fn Board.tune(edit self, spot: Spot, note: Note?) {
   match note {
     some(chosen) => @work.tuned[spot] = chosen
     none => _ = @work.tuned.swap_remove(spot)
+  }
+}
+
+pub fn Board.penciled_at(self, place: Place) -> List<Note> { @work.penciled.get(place) else [] }
+
+// Pencils a note in, or rubs it out if it's there.
+pub fn Board.toggle_pencil(edit self, place: Place, note: Note) {
+  claim every spot: Spot { @note_at(spot) == (old self).note_at(spot) }
+
+  if place is :icicle(spot) and @is_starting_note(spot) { return }
+  notes = @penciled_at(place)
+  @work.penciled[place] = if notes.has(note) {
+    notes.filter(other => other != note)
+  } else {
+    chord_of(notes + [note])
+  }
+}
+
+// An icicle loses its note first, and its pencil marks the next time.
+pub fn Board.clear(edit self, place: Place) {
+  if place is :icicle(spot) and @note_at(spot) is not none {
+    @tune(spot, none)
+  } else if not @penciled_at(place).is_empty() {
+    _ = @work.penciled.swap_remove(place)
   }
 }
 

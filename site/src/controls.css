@@ -25,6 +25,18 @@
 .note.ringing { filter: drop-shadow(0 0 0.6rem var(--tint)); }
 .note:active { translate: 0 2px; }
 
+.modes {
+  display: grid;
+  grid-template-columns: repeat(3, 1fr);
+  width: auto;
+  background: var(--glass);
+}
+
+.modes [aria-pressed="true"] {
+  background: var(--snow);
+  color: var(--ink);
+}
+
 .tools {
   display: grid;
   grid-auto-flow: column;

@@ -1,6 +1,6 @@
 // The five notes, and the tools that go with them.
 import icons { Icon }
-import ./game
+import ./game { Mode }
 import ./playback
 import ./scale { Note }
 
@@ -20,8 +20,24 @@ pub view Notes() {
   </div>
 }
 
+table icon_for(mode: Mode) -> icons.Drawing {
+  :tune   => icons.music
+  :pencil => icons.pencil
+  :listen => icons.headphones
+}
+
+pub view Modes() {
+  <div class="segmented modes" role="group" aria-label="What the notes do">
+    for mode in Mode.all {
+      <button aria-pressed={game.mode == mode} on.click={game.choose_mode(mode)}>
+        <Icon name={icon_for(mode)}/>{mode.label}
+      </button>
+    }
+  </div>
+}
+
 pub view Tools() {
   <div class="tools">
-    <button class="ghost" on.click={game.tune(none)}><Icon name={icons.eraser}/>"Clear"</button>
+    <button class="ghost" on.click={game.clear()}><Icon name={icons.eraser}/>"Clear"</button>
   </div>
 }

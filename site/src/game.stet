@@ -1,5 +1,5 @@
 // The song that's open, and the moves that a player can make in it.
-import ./board { Board, Work }
+import ./board { Board, Place, Work }
 import ./clues { Spot }
 import ./playback
 import ./rehearsal
@@ -7,32 +7,53 @@ import ./scale { Note }
 import ./score
 import ./songbook { Song }
 
+// What pressing one of the five bars does, besides sounding its note.
+pub table Mode | label: Str {
+  tune         | "Tune"
+  pencil       | "Pencil"
+  listen       | "Listen"
+}
+
 pub var song: Song = 1
-pub var selected = Spot { row: 0, column: 0 }
+pub var selected = Place.icicle(Spot { row: 0, column: 0 })
+pub var mode = Mode.tune
 var work = Work {}
 
 live puzzle = songbook.compose(@song)
 pub live board = Board { puzzle: @puzzle, work: @work }
 pub live clues = @puzzle.clues
 
-pub fn select(spot: Spot) {
-  @selected = spot
-  if @board.note_at(spot) is some(note) { playback.ring(note, :icicle(spot)) }
-}
-
-// A bar always sounds its note, even when the selected icicle can't take it.
-pub fn press(note: Note) {
-  playback.ring(
-    note,
-    if @board.is_starting_note(@selected) { :bar(note) } else { :icicle(@selected) },
-  )
-  tune(note)
-}
-
-pub fn tune(note: Note?) {
+fn change(make_change: fn(edit Board)) {
   var changed = copy @board
-  changed.tune(@selected, note)
+  make_change(edit changed)
   @work = changed.work
+}
+
+pub fn choose_mode(chosen: Mode) { @mode = chosen }
+
+pub fn select(place: Place) {
+  @selected = place
+  if place is :icicle(spot) and @board.note_at(spot) is some(note) {
+    playback.ring(note, :icicle(spot))
+  }
+}
+
+pub fn press(note: Note) {
+  place = @selected
+  if @mode == :tune and place is :icicle(spot) and not @board.is_starting_note(spot) {
+    playback.ring(note, :icicle(spot))
+    change(it => it.tune(spot, note))
+    return
+  }
+
+  // A slate only takes pencil, so there the Tune mode pencils too.
+  playback.ring(note, :bar(note))
+  if @mode != :listen { change(it => it.toggle_pencil(place, note)) }
+}
+
+pub fn clear() {
+  place = @selected
+  change(it => it.clear(place))
 }
 
 pub fn ring_chord(row: Size) { playback.perform(score.chord_score(@clues.chords[row], row)) }

@@ -87,6 +87,25 @@
   box-shadow: inset 0 0 0 2px var(--gold);
 }
 
+/* Each penciled note keeps its own rung, with the highest at the top. */
+.ladder {
+  position: absolute;
+  inset: 14% auto 0.2rem min(50% + var(--cell-height) * 0.3, 100% - 1.2rem);
+  display: grid;
+  grid-template-rows: repeat(5, minmax(0, 1fr));
+  align-items: center;
+  font-size: clamp(0.68rem, var(--cell-height) * 0.14, 1.05rem);
+  font-style: italic;
+  font-weight: 600;
+  line-height: 1;
+}
+
+.ladder span {
+  grid-area: calc(5 - var(--rank)) / 1;
+  color: var(--tint);
+  text-shadow: 0 0 3px var(--night), 0 0 3px var(--night);
+}
+
 .doubled::after {
   content: "×2";
   position: absolute;

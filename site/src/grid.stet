@@ -61,11 +61,13 @@ fn describe(spot: Spot) -> Text {
   var words = "Row {spot.row + 1}, column {spot.column + 1}: {note}"
   if game.board.is_starting_note(spot) { words += ", a starting note" }
   if game.board.is_doubled(spot) { words += ", twice in its row" }
+  penciled = game.board.penciled_at(:icicle(spot))
+  if not penciled.is_empty() { words += ", penciled {scale.names(penciled)}" }
   words
 }
 
 view Cell(spot: Spot) {
-  live is_selected = game.selected == spot
+  live is_selected = game.selected == :icicle(spot)
 
   <div class="cell">
     <button
@@ -74,13 +76,18 @@ view Cell(spot: Spot) {
       class.doubled={game.board.is_doubled(spot)}
       aria-label={describe(spot)}
       aria-current={if @is_selected { "true" }}
-      on.click={game.select(spot)}
+      on.click={game.select(:icicle(spot))}
     >
       <Icicle
         note={game.board.note_at(spot)}
         has_scarf={game.board.is_starting_note(spot)}
         is_singing={playback.singers.has(:icicle(spot))}
       />
+      <span class="ladder">
+        for note in game.board.penciled_at(:icicle(spot)) {
+          <span data-note={note.name} style.--rank={Int(note)}>{note.name}</span>
+        }
+      </span>
     </button>
   </div>
 }

@@ -12,6 +12,17 @@ pub table Note | cents: Int {
 
 pub Note is Json
 
+// As in "do, mi and la".
+pub fn names(notes: [Note], last_joiner: Str = "and") -> Text {
+  [.., _, last] = notes else return notes.map(note => note.name).join("")
+  others = notes[..notes.size - 1].map(note => note.name).join(", ")
+  "{others} {last_joiner} {last.name}"
+}
+
+expect names([:mi]) == "mi"
+expect names([:do, :mi, :la]) == "do, mi and la"
+expect names([:re, :sol], last_joiner: "or") == "re or sol"
+
 pub type Step = higher | lower | same
 
 pub Step is Json
