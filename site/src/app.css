@@ -23,6 +23,11 @@ h1 {
   white-space: nowrap;
 }
 
+header label {
+  margin-inline-end: 0.5rem;
+  white-space: nowrap;
+}
+
 main {
   display: grid;
   grid-template: ". ." 1fr "stage title" auto "stage desk" auto ". ." 1fr / minmax(0, 42rem) 22rem;

@@ -11,7 +11,18 @@ with Speaker = Synth {}
 
 view Page() {
   <div class="page dark">
-    <header><h1>"The Icicle Choir"</h1></header>
+    <header>
+      <h1>"The Icicle Choir"</h1>
+      <label>
+        <input
+          type="checkbox"
+          role="switch"
+          checked={game.shows_written}
+          on.change={game.show_written(checked)}
+        />
+        "Written clues"
+      </label>
+    </header>
     <main>
       <div class="stage"><Grid/></div>
       <hgroup>

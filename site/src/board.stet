@@ -2,7 +2,7 @@
 import json { Json }
 import ./clues { Clues, Grid, Spot, chord_of, has_shape, obeys }
 import ./puzzle { Puzzle }
-import ./scale { Note, step_between }
+import ./scale { Note, Step, step_between }
 
 // Notes can be penciled beside an icicle, or on the slate under a row's bell.
 pub type Place = icicle(Spot) | slate(row: Size)
@@ -10,7 +10,12 @@ pub type Place = icicle(Spot) | slate(row: Size)
 pub Place is Json
 
 // The player's own marks. Any value is safe with any puzzle, so saved work needs no checking.
-pub data Work { tuned: Map<Spot, Note> = Map(), penciled: Map<Place, List<Note>> = Map() }
+pub data Work {
+  tuned: Map<Spot, Note> = Map(),
+  penciled: Map<Place, List<Note>> = Map(),
+  // The step that the player thinks leads down to each spot.
+  guessed_steps: Map<Spot, Step> = Map(),
+}
 
 pub Work is Json
 
@@ -54,6 +59,17 @@ pub fn Board.toggle_pencil(edit self, place: Place, note: Note) {
     notes.filter(other => other != note)
   } else {
     chord_of(notes + [note])
+  }
+}
+
+pub fn Board.guessed_step(self, spot: Spot) -> Step? { @work.guessed_steps.get(spot) }
+
+pub fn Board.cycle_step(edit self, spot: Spot) {
+  match @guessed_step(spot) {
+    none => @work.guessed_steps[spot] = :higher
+    some(:higher) => @work.guessed_steps[spot] = :lower
+    some(:lower) => @work.guessed_steps[spot] = :same
+    some(:same) => _ = @work.guessed_steps.swap_remove(spot)
   }
 }
 

@@ -17,6 +17,7 @@ pub table Mode | label: Str {
 pub var song: Song = 1
 pub var selected = Place.icicle(Spot { row: 0, column: 0 })
 pub var mode = Mode.tune
+pub var shows_written = false
 var work = Work {}
 
 live puzzle = songbook.compose(@song)
@@ -30,6 +31,13 @@ fn change(make_change: fn(edit Board)) {
 }
 
 pub fn choose_mode(chosen: Mode) { @mode = chosen }
+
+pub fn show_written(is_shown: Bool) {
+  @shows_written = is_shown
+
+  // A written chord covers the slate, so nothing more can be penciled there.
+  if is_shown and @selected is :slate(row) { @selected = :icicle(Spot { row, column: 0 }) }
+}
 
 pub fn select(place: Place) {
   @selected = place
@@ -50,6 +58,8 @@ pub fn press(note: Note) {
   playback.ring(note, :bar(note))
   if @mode != :listen { change(it => it.toggle_pencil(place, note)) }
 }
+
+pub fn cycle_step(spot: Spot) { change(it => it.cycle_step(spot)) }
 
 pub fn clear() {
   place = @selected

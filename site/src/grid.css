@@ -2,7 +2,7 @@
 .grid {
   --cell-height: clamp(4.5rem, (100dvh - var(--around-grid)) / var(--rows), 10.5rem);
   --cell-width: min(var(--cell-height) * 1.25, (100cqw - var(--clue-width) - var(--echo-width)) / var(--columns));
-  --clue-width: 6.5rem;
+  --clue-width: 7rem;
   --echo-width: 3.5rem;
   width: fit-content;
   margin-inline: auto;

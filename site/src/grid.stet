@@ -6,6 +6,7 @@ import ./game
 import ./icicle { Icicle }
 import ./playback
 import ./scale { Note }
+import ./tags { Slate, StepTag }
 
 pub view Grid() {
   <div
@@ -33,7 +34,7 @@ pub view Grid() {
 
 view Row(row: Size) {
   <div class="ledge">
-    <div class="chord"><Bell row={row}/></div>
+    <div class="chord"><Bell row={row}/><Slate row={row}/></div>
     for column in 0..game.clues.columns() { <Cell spot={Spot { row, column }}/> }
     <Echo
       label="Hear your row {row + 1}"
@@ -70,6 +71,7 @@ view Cell(spot: Spot) {
   live is_selected = game.selected == :icicle(spot)
 
   <div class="cell">
+    if spot.row > 0 { <StepTag spot={spot}/> }
     <button
       id="icicle-{spot.row}-{spot.column}"
       class="plain icicle"

@@ -1,0 +1,60 @@
+// The small labels on the ledges. They hold what the player thinks each clue says, or, with written
+// clues on, what it really says.
+import icons { Icon }
+import ./clues { Spot }
+import ./game
+import ./playback
+import ./scale { Step }
+
+// This hangs under a row's bell.
+pub view Slate(row: Size) {
+  live notes = if game.shows_written {
+    game.clues.chords[row]
+  } else {
+    game.board.penciled_at(:slate(row))
+  }
+
+  live words = if @notes.is_empty() { "blank" } else { scale.names(@notes) }
+  live owner = if game.shows_written { "The" } else { "Your guess at the" }
+
+  <button
+    id="slate-{row}"
+    class="plain tag slate"
+    aria-label="{@owner} chord of row {row + 1}: {@words}"
+    aria-current={if game.selected == :slate(row) { "true" }}
+    disabled={game.shows_written}
+    on.click={game.select(:slate(row))}
+  >
+    if @notes.is_empty() { <Icon name={icons.pencil}/>"chord" }
+    for note in @notes { <b data-note={note.name}>{note.name}</b> }
+  </button>
+}
+
+table icon_for(step: Step) -> icons.Drawing {
+  :higher => icons.move_up_right
+  :lower  => icons.move_down_right
+  :same   => icons.move_right
+}
+
+// This sits between an icicle and the one above it, and glows while the bird whistles that step.
+pub view StepTag(spot: Spot) {
+  live step = if game.shows_written {
+    some(game.clues.contours[spot.column][spot.row - 1])
+  } else {
+    game.board.guessed_step(spot)
+  }
+
+  live words = @step.map(known => known.name) else "blank"
+  live owner = if game.shows_written { "The" } else { "Your guess at the" }
+
+  <button
+    id="step-{spot.row}-{spot.column}"
+    class="plain tag step"
+    class.whistled={playback.singers.has(:bird(spot))}
+    aria-label="{@owner} step to row {spot.row + 1}, column {spot.column + 1}: {@words}"
+    disabled={game.shows_written}
+    on.click={game.cycle_step(spot)}
+  >
+    if @step is some(known) { <Icon name={icon_for(known)}/><b>{known.name}</b> } else { "?" }
+  </button>
+}
