@@ -1,6 +1,7 @@
 .page {
   /* The height that the grid has to leave for everything else. */
   --around-grid: 14rem;
+  isolation: isolate;
   display: grid;
   grid-template-rows: auto 1fr;
   min-height: 100dvh;

@@ -3,6 +3,7 @@ import widgets/tooltips
 import ./controls
 import ./game
 import ./grid { Grid }
+import ./scenery { Scenery }
 import ./songbook
 import ./speaker { Speaker }
 import ./synth { Synth }
@@ -11,6 +12,7 @@ with Speaker = Synth {}
 
 view Page() {
   <div class="page dark">
+    <Scenery is_dawn={game.board.is_thawed()}/>
     <header>
       <h1>"The Icicle Choir"</h1>
       <label>
