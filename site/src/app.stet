@@ -12,7 +12,7 @@ with Speaker = Synth {}
 
 view Page() {
   <div class="page dark">
-    <Scenery is_dawn={game.board.is_thawed()}/>
+    <Scenery is_dawn={game.is_thawed}/>
     <header>
       <h1>"The Icicle Choir"</h1>
       <label>
@@ -33,8 +33,12 @@ view Page() {
       </hgroup>
       <div class="desk">
         <controls.Notes/>
-        <controls.Modes/>
-        <controls.Tools/>
+        if game.is_thawed {
+          <controls.Encore/>
+        } else {
+          <controls.Modes/>
+          <controls.Tools/>
+        }
       </div>
     </main>
     <tooltips.Tooltips/>

@@ -51,6 +51,14 @@
   font-size: 0.75rem;
 }
 
+.encore {
+  display: grid;
+  grid-template-columns: 1fr 1fr;
+  gap: 0.5rem;
+}
+
+.encore button { padding-inline: 0.25rem; }
+
 @media (max-width: 52rem) {
   .notes {
     --longest: 3.9rem;

@@ -39,5 +39,16 @@ pub view Modes() {
 pub view Tools() {
   <div class="tools">
     <button class="ghost" on.click={game.clear()}><Icon name={icons.eraser}/>"Clear"</button>
+    <button class="ghost" on.click={game.start_over()}>
+      <Icon name={icons.snowflake}/>"Start over"
+    </button>
+  </div>
+}
+
+// These take the place of the modes and the tools when the ice has thawed.
+pub view Encore() {
+  <div class="encore">
+    <button on.click={game.play_tune()}><Icon name={icons.play}/>"Hear it again"</button>
+    <button on.click={game.start_over()}><Icon name={icons.snowflake}/>"Freeze it again"</button>
   </div>
 }

@@ -6,6 +6,7 @@ import ./rehearsal
 import ./scale { Note }
 import ./score
 import ./songbook { Song }
+import ./tune
 
 // What pressing one of the five bars does, besides sounding its note.
 pub table Mode | label: Str {
@@ -23,11 +24,25 @@ var work = Work {}
 live puzzle = songbook.compose(@song)
 pub live board = Board { puzzle: @puzzle, work: @work }
 pub live clues = @puzzle.clues
+pub live is_thawed = @board.is_thawed()
 
+// Once the ice has thawed, the clues have nothing left to hide.
+pub live reveals_clues = @shows_written or @is_thawed
+
+// A thawed grid is left alone, so that a stray press can't spoil it.
 fn change(make_change: fn(edit Board)) {
+  if @is_thawed { return }
   var changed = copy @board
   make_change(edit changed)
   @work = changed.work
+  if @is_thawed { play_tune() }
+}
+
+pub fn play_tune() { playback.perform(tune.thaw_score(@puzzle)) }
+
+pub fn start_over() {
+  playback.silence()
+  @work = Work {}
 }
 
 pub fn choose_mode(chosen: Mode) { @mode = chosen }
@@ -39,6 +54,8 @@ pub fn show_written(is_shown: Bool) {
   if is_shown and @selected is :slate(row) { @selected = :icicle(Spot { row, column: 0 }) }
 }
 
+pub fn is_selected(place: Place) -> Bool { @selected == place and not @is_thawed }
+
 pub fn select(place: Place) {
   @selected = place
   if place is :icicle(spot) and @board.note_at(spot) is some(note) {
@@ -48,7 +65,10 @@ pub fn select(place: Place) {
 
 pub fn press(note: Note) {
   place = @selected
-  if @mode == :tune and place is :icicle(spot) and not @board.is_starting_note(spot) {
+  if @mode == :tune
+      and place is :icicle(spot)
+      and not @board.is_starting_note(spot)
+      and not @is_thawed {
     playback.ring(note, :icicle(spot))
     change(it => it.tune(spot, note))
     return

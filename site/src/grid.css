@@ -106,6 +106,25 @@
   text-shadow: 0 0 3px var(--night), 0 0 3px var(--night);
 }
 
+.drip {
+  position: absolute;
+  top: 88%;
+  left: calc(50% - 0.22rem);
+  width: 0.44rem;
+  height: 0.44rem;
+  border-radius: 0 50% 50%;
+  background: #e6f6ff;
+  rotate: 45deg;
+  opacity: 0;
+  animation: drip 2.9s ease-in infinite;
+}
+
+@keyframes drip {
+  0% { scale: 0.2; opacity: 0; }
+  55% { scale: 1; opacity: 1; translate: 0 0.3rem; }
+  75%, 100% { opacity: 0; translate: 0 3rem; }
+}
+
 .doubled::after {
   content: "×2";
   position: absolute;

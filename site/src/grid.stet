@@ -68,7 +68,7 @@ fn describe(spot: Spot) -> Text {
 }
 
 view Cell(spot: Spot) {
-  live is_selected = game.selected == :icicle(spot)
+  live is_selected = game.is_selected(:icicle(spot))
 
   <div class="cell">
     if spot.row > 0 { <StepTag spot={spot}/> }
@@ -85,11 +85,23 @@ view Cell(spot: Spot) {
         has_scarf={game.board.is_starting_note(spot)}
         is_singing={playback.singers.has(:icicle(spot))}
       />
-      <span class="ladder">
-        for note in game.board.penciled_at(:icicle(spot)) {
-          <span data-note={note.name} style.--rank={Int(note)}>{note.name}</span>
-        }
-      </span>
+      if game.is_thawed { <Drip spot={spot}/> } else { <PencilMarks spot={spot}/> }
     </button>
   </div>
+}
+
+view PencilMarks(spot: Spot) {
+  <span class="ladder">
+    for note in game.board.penciled_at(:icicle(spot)) {
+      <span data-note={note.name} style.--rank={Int(note)}>{note.name}</span>
+    }
+  </span>
+}
+
+// The delays are scattered, so that the icicles don't drip in step.
+view Drip(spot: Spot) {
+  <span
+    class="drip"
+    style.animation-delay="{(spot.row * 1700 + spot.column * 1100) % 2900}ms"
+  ></span>
 }

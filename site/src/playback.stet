@@ -22,6 +22,8 @@ pub action perform(score: Score) {
   @in_score = []
 }
 
+pub fn silence() { perform([]) }
+
 // A single note rings over everything else, so that it can be tried against a chord.
 pub action ring(note: Note, singer: Singer) {
   restart if running

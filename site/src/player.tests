@@ -29,3 +29,18 @@ pub fn last_heard() -> List<List<Sound>> {
   call = Speaker.play.calls.last() else return []
   call.args.score.map(beat => beat.sounds)
 }
+
+// Leaves the first song one note from the end: row 3, column 1 is sol.
+pub fn almost_thaw_first_song(tab: BrowserTab) {
+  tune(tab, 1, 1, "mi")
+  tune(tab, 1, 2, "la")
+  tune(tab, 2, 1, "mi")
+  tune(tab, 2, 2, "re")
+}
+
+pub fn thaw_first_song(tab: BrowserTab) {
+  almost_thaw_first_song(tab)
+  tune(tab, 3, 1, "sol")
+}
+
+pub fn is_thawed(tab: BrowserTab) -> Bool { tab.count(css(".dawn")) == 1 }

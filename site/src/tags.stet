@@ -8,21 +8,21 @@ import ./scale { Step }
 
 // This hangs under a row's bell.
 pub view Slate(row: Size) {
-  live notes = if game.shows_written {
+  live notes = if game.reveals_clues {
     game.clues.chords[row]
   } else {
     game.board.penciled_at(:slate(row))
   }
 
   live words = if @notes.is_empty() { "blank" } else { scale.names(@notes) }
-  live owner = if game.shows_written { "The" } else { "Your guess at the" }
+  live owner = if game.reveals_clues { "The" } else { "Your guess at the" }
 
   <button
     id="slate-{row}"
     class="plain tag slate"
     aria-label="{@owner} chord of row {row + 1}: {@words}"
-    aria-current={if game.selected == :slate(row) { "true" }}
-    disabled={game.shows_written}
+    aria-current={if game.is_selected(:slate(row)) { "true" }}
+    disabled={game.reveals_clues}
     on.click={game.select(:slate(row))}
   >
     if @notes.is_empty() { <Icon name={icons.pencil}/>"chord" }
@@ -38,21 +38,21 @@ table icon_for(step: Step) -> icons.Drawing {
 
 // This sits between an icicle and the one above it, and glows while the bird whistles that step.
 pub view StepTag(spot: Spot) {
-  live step = if game.shows_written {
+  live step = if game.reveals_clues {
     some(game.clues.contours[spot.column][spot.row - 1])
   } else {
     game.board.guessed_step(spot)
   }
 
   live words = @step.map(known => known.name) else "blank"
-  live owner = if game.shows_written { "The" } else { "Your guess at the" }
+  live owner = if game.reveals_clues { "The" } else { "Your guess at the" }
 
   <button
     id="step-{spot.row}-{spot.column}"
     class="plain tag step"
     class.whistled={playback.singers.has(:bird(spot))}
     aria-label="{@owner} step to row {spot.row + 1}, column {spot.column + 1}: {@words}"
-    disabled={game.shows_written}
+    disabled={game.reveals_clues}
     on.click={game.cycle_step(spot)}
   >
     if @step is some(known) { <Icon name={icon_for(known)}/><b>{known.name}</b> } else { "?" }
