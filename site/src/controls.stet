@@ -38,6 +38,12 @@ pub view Modes() {
 
 pub view Tools() {
   <div class="tools">
+    <button class="ghost" disabled={not game.can_undo} on.click={game.undo_move()}>
+      <Icon name={icons.undo_2}/>"Undo"
+    </button>
+    <button class="ghost" disabled={not game.can_redo} on.click={game.redo_move()}>
+      <Icon name={icons.redo_2}/>"Redo"
+    </button>
     <button class="ghost" on.click={game.clear()}><Icon name={icons.eraser}/>"Clear"</button>
     <button class="ghost" on.click={game.start_over()}>
       <Icon name={icons.snowflake}/>"Start over"
@@ -49,6 +55,6 @@ pub view Tools() {
 pub view Encore() {
   <div class="encore">
     <button on.click={game.play_tune()}><Icon name={icons.play}/>"Hear it again"</button>
-    <button on.click={game.start_over()}><Icon name={icons.snowflake}/>"Freeze it again"</button>
+    <button on.click={game.refreeze()}><Icon name={icons.snowflake}/>"Freeze it again"</button>
   </div>
 }

@@ -1,11 +1,14 @@
 // The song that's open, and the moves that a player can make in it.
+import storage
+import extra/undo
 import ./board { Board, Place, Work }
 import ./clues { Spot }
 import ./playback
+import ./progress { Progress }
 import ./rehearsal
 import ./scale { Note }
 import ./score
-import ./songbook { Song }
+import ./songbook
 import ./tune
 
 // What pressing one of the five bars does, besides sounding its note.
@@ -15,49 +18,86 @@ pub table Mode | label: Str {
   listen       | "Listen"
 }
 
-pub var song: Song = 1
-pub var selected = Place.icicle(Spot { row: 0, column: 0 })
+live saved = storage.slot("icicle-choir", Progress {}, on.outside_change: @history.clear())
+
+// Each tab keeps its own song open.
+pub var song = @saved.value.last_song
 pub var mode = Mode.tune
-pub var shows_written = false
-var work = Work {}
+var chosen = Place.icicle(Spot { row: 0, column: 0 })
+var history = undo.History<Work>.new()
 
 live puzzle = songbook.compose(@song)
-pub live board = Board { puzzle: @puzzle, work: @work }
 pub live clues = @puzzle.clues
+pub live attempt = @saved.value.attempt(@song)
+pub live awards = @saved.value.awards
+pub live board = Board { puzzle: @puzzle, work: @attempt.work }
 pub live is_thawed = @board.is_thawed()
+pub live can_undo = @history.can_undo() and not @is_thawed
+pub live can_redo = @history.can_redo() and not @is_thawed
+pub live shows_written = @saved.value.shows_written
 
 // Once the ice has thawed, the clues have nothing left to hide.
 pub live reveals_clues = @shows_written or @is_thawed
+
+// A written chord covers its slate, so nothing more can be penciled there.
+pub live selected: Place = if @reveals_clues and @chosen is :slate(row) {
+  :icicle(Spot { row, column: 0 })
+} else {
+  @chosen
+}
 
 // A thawed grid is left alone, so that a stray press can't spoil it.
 fn change(make_change: fn(edit Board)) {
   if @is_thawed { return }
   var changed = copy @board
   make_change(edit changed)
-  @work = changed.work
+  if changed.work == @board.work { return }
+  @history.record(@board.work)
+  save(changed.work)
+}
+
+fn save(work: Work) {
+  (number, changed) = (@song, Board { puzzle: @puzzle, work })
+  @saved.change(it => it.record(number, changed))
   if @is_thawed { play_tune() }
+}
+
+pub fn undo_move() {
+  var work = copy @board.work
+  if @can_undo and @history.undo(edit work) { save(work) }
+}
+
+pub fn redo_move() {
+  var work = copy @board.work
+  if @can_redo and @history.redo(edit work) { save(work) }
+}
+
+pub fn start_over() { change(it => it.work = Work {}) }
+
+pub fn refreeze() {
+  number = @song
+  playback.silence()
+  @history.clear()
+  @saved.change(it => it.refreeze(number))
 }
 
 pub fn play_tune() { playback.perform(tune.thaw_score(@puzzle)) }
 
-pub fn start_over() {
-  playback.silence()
-  @work = Work {}
-}
+pub fn choose_mode(wanted: Mode) { @mode = wanted }
 
-pub fn choose_mode(chosen: Mode) { @mode = chosen }
-
+// Turning written clues off counts as help too, since they were showing until then.
 pub fn show_written(is_shown: Bool) {
-  @shows_written = is_shown
-
-  // A written chord covers the slate, so nothing more can be penciled there.
-  if is_shown and @selected is :slate(row) { @selected = :icicle(Spot { row, column: 0 }) }
+  (number, is_help) = (@song, not @is_thawed)
+  @saved.change(it => {
+    it.shows_written = is_shown
+    if is_help { it.note_help(number) }
+  })
 }
 
 pub fn is_selected(place: Place) -> Bool { @selected == place and not @is_thawed }
 
 pub fn select(place: Place) {
-  @selected = place
+  @chosen = place
   if place is :icicle(spot) and @board.note_at(spot) is some(note) {
     playback.ring(note, :icicle(spot))
   }

@@ -1,5 +1,5 @@
 // The answer to the first song is mi la, mi re, sol la, and the last la is its starting note.
-import test_tabs { css, open_tab, wait }
+import test_tabs { css, open_blank_tab, open_tab, wait }
 import ./player { Ear, almost_thaw_first_song, drawn_notes, last_heard, thaw_first_song }
 import ./speaker { Speaker }
 
@@ -43,4 +43,65 @@ test "freezing it again stops the tune, and hides the answer and the clues" {
   expect Speaker.hush.calls.size == hushes + 1 and tab.count(css(".singing")) == 0
   expect not player.is_thawed(tab) and drawn_notes(tab) == "- - - - - la"
   expect tab.texts(css(".step")) == ["?", "?", "?", "?"]
+}
+
+test "notes, pencil marks, guesses and the written clues are all there after a reload" {
+  tab = open_tab("/")
+  player.tune(tab, 2, 2, "sol")
+  tab.click(css("#step-1-0"))
+  tab.click(css("#slate-2"))
+  player.press_note(tab, "mi")
+  tab.click("Written clues")
+  tab.reload()
+  expect drawn_notes(tab) == "- - - sol - la" and tab.is_checked("Written clues")
+  tab.click("Written clues")
+  expect tab.texts(css(".tag b")) == ["higher", "mi"]
+}
+
+test "a thawed song is still thawed after a reload, and waits to be asked before it plays" {
+  tab = open_tab("/")
+  thaw_first_song(tab)
+  plays = Speaker.play.calls.size
+  tab.reload()
+  expect player.is_thawed(tab) and Speaker.play.calls.size == plays
+}
+
+test "Undo and Redo go through the moves that changed something, including Start over" {
+  tab = open_tab("/")
+  expect tab.is_disabled("Undo") and tab.is_disabled("Redo")
+  player.tune(tab, 1, 1, "do")
+  player.tune(tab, 1, 2, "re")
+  player.tune(tab, 1, 2, "re")
+  tab.click("Start over")
+  tab.click("Start over")
+  expect drawn_notes(tab) == "- - - - - la"
+  tab.click("Undo")
+  expect drawn_notes(tab) == "do re - - - la"
+  tab.click("Undo")
+  expect drawn_notes(tab) == "do - - - - la"
+  tab.click("Redo")
+  expect drawn_notes(tab) == "do re - - - la"
+}
+
+test "two tabs share their work, and neither can undo the other's" {
+  (first, second) = (open_tab("/"), open_tab("/"))
+  player.tune(first, 1, 1, "do")
+  player.tune(second, 1, 2, "re")
+  expect drawn_notes(first) == "do re - - - la" and first.is_disabled("Undo")
+  player.tune(first, 2, 1, "mi")
+  expect drawn_notes(second) == "do re mi - - la"
+}
+
+test "saved text that makes no sense gives a fresh start" {
+  tab = open_blank_tab()
+  tab.store(:local, "icicle-choir", each("[", `{"last_song":37}`, `{"last_song":0}`))
+  tab.visit("/")
+  expect tab.is_visible("First Frost") and drawn_notes(tab) == "- - - - - la"
+}
+
+test "a song can be finished even if nothing can be saved" {
+  tab = open_tab("/")
+  tab.set_storage_full(true)
+  thaw_first_song(tab)
+  expect player.is_thawed(tab)
 }
