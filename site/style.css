@@ -13,11 +13,32 @@
   --glass-edge: rgb(190 220 255 / 0.24);
   --gold: #ffd98a;
   --alarm: #ff9d94;
+
+  /* It's always night here, so these replace the look's grays. */
+  --background: #14214f;
+  --card: #14214f;
+  --popover: #14214f;
+  --foreground: var(--snow);
+  --muted-foreground: var(--frost);
+  --accent: #263a7a;
+  --border: #3a4f8f;
 }
 
 body {
   background: var(--night);
   color: var(--snow);
+}
+
+dialog header {
+  display: flex;
+  align-items: start;
+  justify-content: space-between;
+}
+
+dialog h2 {
+  font-family: var(--font-heading);
+  font-size: 1.7rem;
+  font-weight: 400;
 }
 
 button {

@@ -1,5 +1,7 @@
 // The Icicle Choir: a grid of pitches to fill in by ear.
+import icons { Icon }
 import widgets/tooltips
+import ./contents { Contents }
 import ./controls
 import ./game
 import ./grid { Grid }
@@ -9,6 +11,8 @@ import ./speaker { Speaker }
 import ./synth { Synth }
 
 with Speaker = Synth {}
+
+var shows_songbook = false
 
 view Page() {
   <div class="page dark">
@@ -24,6 +28,9 @@ view Page() {
         />
         "Written clues"
       </label>
+      <button class="ghost" aria-label="Songbook" on.click={@shows_songbook = true}>
+        <Icon name={icons.book_open}/><span class="wide-only">"Songbook"</span>
+      </button>
     </header>
     <main>
       <div class="stage"><Grid/></div>
@@ -34,13 +41,14 @@ view Page() {
       <div class="desk">
         <controls.Notes/>
         if game.is_thawed {
-          <controls.Encore/>
+          <controls.Encore on.browse={@shows_songbook = true}/>
         } else {
           <controls.Modes/>
           <controls.Tools/>
         }
       </div>
     </main>
+    if @shows_songbook { <Contents on.close={@shows_songbook = false}/> }
     <tooltips.Tooltips/>
   </div>
 }

@@ -57,6 +57,7 @@
   gap: 0.5rem;
 }
 
+.encore .primary { grid-column: 1 / -1; }
 .encore button { padding-inline: 0.25rem; }
 
 @media (max-width: 52rem) {

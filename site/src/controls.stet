@@ -3,6 +3,7 @@ import icons { Icon }
 import ./game { Mode }
 import ./playback
 import ./scale { Note }
+import ./songbook { Song }
 
 pub view Notes() {
   <div class="notes" role="group" aria-label="Notes, from low to high">
@@ -52,8 +53,15 @@ pub view Tools() {
 }
 
 // These take the place of the modes and the tools when the ice has thawed.
-pub view Encore() {
+pub view Encore(on.browse) {
   <div class="encore">
+    if Song.of(game.song + 1) is some(next) {
+      <button class="primary" on.click={game.open(next)}>
+        "Next song"<Icon name={icons.arrow_right}/>
+      </button>
+    } else {
+      <button class="primary" on.click={on.browse()}>"Back to the songbook"</button>
+    }
     <button on.click={game.play_tune()}><Icon name={icons.play}/>"Hear it again"</button>
     <button on.click={game.refreeze()}><Icon name={icons.snowflake}/>"Freeze it again"</button>
   </div>

@@ -8,7 +8,7 @@ import ./progress { Progress }
 import ./rehearsal
 import ./scale { Note }
 import ./score
-import ./songbook
+import ./songbook { Song }
 import ./tune
 
 // What pressing one of the five bars does, besides sounding its note.
@@ -23,13 +23,15 @@ live saved = storage.slot("icicle-choir", Progress {}, on.outside_change: @histo
 // Each tab keeps its own song open.
 pub var song = @saved.value.last_song
 pub var mode = Mode.tune
-var chosen = Place.icicle(Spot { row: 0, column: 0 })
+
+// This is none until the player picks a place in this song.
+var chosen: Place? = none
 var history = undo.History<Work>.new()
 
 live puzzle = songbook.compose(@song)
 pub live clues = @puzzle.clues
 pub live attempt = @saved.value.attempt(@song)
-pub live awards = @saved.value.awards
+pub live progress_made = @saved.value
 pub live board = Board { puzzle: @puzzle, work: @attempt.work }
 pub live is_thawed = @board.is_thawed()
 pub live can_undo = @history.can_undo() and not @is_thawed
@@ -39,11 +41,26 @@ pub live shows_written = @saved.value.shows_written
 // Once the ice has thawed, the clues have nothing left to hide.
 pub live reveals_clues = @shows_written or @is_thawed
 
-// A written chord covers its slate, so nothing more can be penciled there.
-pub live selected: Place = if @reveals_clues and @chosen is :slate(row) {
-  :icicle(Spot { row, column: 0 })
-} else {
-  @chosen
+pub live selected: Place = match @chosen {
+  none => :icicle(first_to_tune())
+  // A written chord covers its slate, so nothing more can be penciled there.
+  some(:slate(row)) if @reveals_clues => :icicle(Spot { row, column: 0 })
+  some(place) => place
+}
+
+fn first_to_tune() -> Spot {
+  @clues.spots().first_where(spot => not @clues.starting_notes.has(spot))
+    else panic("every icicle is a starting note")
+}
+
+pub fn open(number: Song) {
+  if number == @song { return }
+  playback.silence()
+  @song = number
+  @chosen = none
+  @mode = :tune
+  @history.clear()
+  @saved.change(it => it.last_song = number)
 }
 
 // A thawed grid is left alone, so that a stray press can't spoil it.

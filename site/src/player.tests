@@ -44,3 +44,8 @@ pub fn thaw_first_song(tab: BrowserTab) {
 }
 
 pub fn is_thawed(tab: BrowserTab) -> Bool { tab.count(css(".dawn")) == 1 }
+
+pub fn open_song(tab: BrowserTab, song: Int) {
+  tab.click("Songbook")
+  tab.click(css("#song-{song}"))
+}

@@ -6,6 +6,13 @@ import ./songbook { Song }
 // A song is thawed by ear if that took no written clues and no hints.
 pub type Award = thawed | by_ear
 
+pub table Standing | label: Str {
+  frozen           | "not begun"
+  begun            | "begun"
+  thawed           | "thawed"
+  by_ear           | "thawed by ear"
+}
+
 pub data Attempt { work: Work = Work {}, had_help: Bool = false }
 
 pub data Progress {
@@ -20,6 +27,14 @@ pub Attempt is Json
 pub Progress is Json
 
 pub fn Progress.attempt(self, song: Song) -> Attempt { @attempts.get(song) else Attempt {} }
+
+pub fn Progress.standing(self, song: Song) -> Standing {
+  match @awards.get(song) {
+    some(:by_ear) => :by_ear
+    some(:thawed) => :thawed
+    none => if @attempt(song).work == Work {} { :frozen } else { :begun }
+  }
+}
 
 pub fn Progress.note_help(edit self, song: Song) {
   @attempts.get_or_insert(song, Attempt {}).had_help = true
