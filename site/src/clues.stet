@@ -9,6 +9,9 @@ pub data Spot { row: Size, column: Size }
 
 pub Spot is Json
 
+// People count from 1.
+pub fn Spot.words(self) -> Text { "row {@row + 1}, column {@column + 1}" }
+
 pub data Clues {
   // Each row's notes, from low to high.
   chords: List<List<Note>>,

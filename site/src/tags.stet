@@ -51,7 +51,7 @@ pub view StepTag(spot: Spot) {
     id="step-{spot.row}-{spot.column}"
     class="plain tag step"
     class.whistled={playback.singers.has(:bird(spot))}
-    aria-label="{@owner} step to row {spot.row + 1}, column {spot.column + 1}: {@words}"
+    aria-label="{@owner} step to {spot.words()}: {@words}"
     disabled={game.reveals_clues}
     on.click={game.cycle_step(spot)}
   >

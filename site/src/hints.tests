@@ -1,0 +1,47 @@
+import ./songbook { compose, song_count }
+
+test "following the hints finishes every song, with no wrong note on the way" {
+  var board = Board { puzzle: compose(each(1..=song_count)) }
+  for _ in board.silent_spots() {
+    hint = hint_for(board) else panic("there's no hint for an unfinished grid")
+    right = board.puzzle.answer[hint.spot.row][hint.spot.column]
+    expect board.note_at(hint.spot) is none and hint.explanation.ends_with("So it's {right.name}.")
+    board.tune(hint.spot, right)
+  }
+
+  expect board.is_thawed() and hint_for(board) is none
+}
+
+// The answer to the first song is mi la, mi re, sol la, and the last la is its starting note.
+test "a hint explains itself by the clues" {
+  var board = Board { puzzle: compose(1) }
+  expect hint_for(board)?.explanation == some(
+    "Row 1's chord is mi and la. This isn't la, since it's the same as the icicle below, which is re or mi. So it's mi."
+  )
+  board.tune(Spot { row: 0, column: 0 }, :mi)
+  expect hint_for(board)?.explanation
+    == some("Row 1's chord is mi and la. This isn't mi, which the row sings elsewhere. So it's la.")
+  board.tune(Spot { row: 0, column: 1 }, :la)
+  expect hint_for(board)?.explanation == some(
+    "Row 2's chord is re and mi. This isn't re, since it's the same as the icicle above, which is mi. So it's mi."
+  )
+}
+
+test "a wrong note is pointed out before anything else" {
+  var board = Board { puzzle: compose(1) }
+  board.tune(Spot { row: 2, column: 0 }, :do)
+  expect hint_for(board)?.explanation == some("The icicle in row 3, column 1 should sing sol.")
+}
+
+test "a step is worded from the side of the icicle that's being explained" {
+  clues = Clues.of([[:do, :la], [:mi, :re]])
+  options = deduce.first_options(clues)
+  expect reason_for(:below, clues, options, Spot { row: 0, column: 0 })
+    == "since it's lower than the icicle below, which is re or mi"
+  expect reason_for(:above, clues, options, Spot { row: 1, column: 0 })
+    == "since it's higher than the icicle above, which is do or la"
+  expect reason_for(:below, clues, options, Spot { row: 0, column: 1 })
+    == "since it's higher than the icicle below, which is re or mi"
+  expect reason_for(:above, clues, options, Spot { row: 1, column: 1 })
+    == "since it's lower than the icicle above, which is do or la"
+}
