@@ -20,6 +20,7 @@
   --popover: #14214f;
   --foreground: var(--snow);
   --muted-foreground: var(--frost);
+  --primary-text: #8fd3ff;
   --accent: #263a7a;
   --border: #3a4f8f;
 }

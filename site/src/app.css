@@ -31,20 +31,22 @@ header label {
 
 main {
   display: grid;
-  grid-template: ". ." 1fr "stage title" auto "stage desk" auto ". ." 1fr / minmax(0, 42rem) 22rem;
+  /* The desk stands on a row of fixed height, so a long hint doesn't move its buttons. */
+  grid-template: "stage title" 1fr "stage desk" auto "stage ." max(0rem, 50dvh - 16rem) / minmax(0, 42rem) 22rem;
   justify-content: center;
   column-gap: 2rem;
   padding: 0 1.5rem 1rem;
 }
 
 .stage {
-  grid-area: 1 / 1 / -1;
+  grid-area: stage;
   align-self: center;
   container-type: inline-size;
 }
 
 hgroup {
   grid-area: title;
+  align-self: end;
   margin: 0 0 0.75rem;
   padding-inline: 0.25rem;
 }
@@ -85,10 +87,7 @@ h2 {
     padding: 0;
   }
 
-  .stage {
-    grid-area: stage;
-    margin-inline: 0.4rem;
-  }
+  .stage { margin-inline: 0.4rem; }
 
   hgroup {
     display: flex;

@@ -1,6 +1,7 @@
 // The Icicle Choir: a grid of pitches to fill in by ear.
 import icons { Icon }
 import widgets/tooltips
+import ./coach { Coach }
 import ./contents { Contents }
 import ./controls
 import ./game
@@ -39,6 +40,7 @@ view Page() {
         <h2>{songbook.title(game.song)}</h2>
       </hgroup>
       <div class="desk">
+        <Coach/>
         <controls.Notes/>
         if game.is_thawed {
           <controls.Encore on.browse={@shows_songbook = true}/>

@@ -90,9 +90,7 @@ pub fn Board.column_notes(self, column: Size) -> List<Note?> {
   List.filled_by(@clues().rows(), row => @note_at(Spot { row, column }))
 }
 
-pub fn Board.silent_spots(self) -> List<Spot> {
-  @clues().spots().filter(spot => @note_at(spot) is none)
-}
+pub fn Board.is_full(self) -> Bool { @clues().spots().all(spot => @note_at(spot) is not none) }
 
 spec fn sings(board: Board, grid: Grid) -> Bool {
   has_shape(grid, board.clues().rows(), board.clues().columns())
@@ -129,7 +127,27 @@ pub fn Board.is_doubled(self, spot: Spot) -> Bool {
   false
 }
 
-pub fn Board.matches_chord(self, row: Size) -> Bool {
+// Until the grid is full, judging a row or a column is left to the player's ear.
+pub fn Board.is_row_unmatched(self, row: Size) -> Bool { @is_full() and not @matches_chord(row) }
+
+pub fn Board.is_column_unmatched(self, column: Size) -> Bool {
+  @is_full() and not @matches_whistle(column)
+}
+
+pub fn Board.unmatched_count(self) -> Int {
+  var count = 0
+  for row in 0..@clues().rows() {
+    if @is_row_unmatched(row) { count += 1 }
+  }
+
+  for column in 0..@clues().columns() {
+    if @is_column_unmatched(column) { count += 1 }
+  }
+
+  count
+}
+
+fn Board.matches_chord(self, row: Size) -> Bool {
   notes = @row_notes(row)
   chord = @clues().chords[row]
   Note.all.all(
@@ -137,7 +155,7 @@ pub fn Board.matches_chord(self, row: Size) -> Bool {
   )
 }
 
-pub fn Board.matches_whistle(self, column: Size) -> Bool {
+fn Board.matches_whistle(self, column: Size) -> Bool {
   for row, step in @clues().contours[column] {
     from = @note_at(Spot { row, column }) else return false
     to = @note_at(Spot { row: row + 1, column }) else return false

@@ -1,4 +1,5 @@
 button {
+  position: relative;
   display: block;
   min-height: 0;
   padding: 0;
@@ -11,6 +12,22 @@ svg {
   height: 100%;
   overflow: visible;
   transition: filter 0.2s;
+}
+
+.unmatched::after {
+  content: "!";
+  position: absolute;
+  top: 0.3rem;
+  left: calc(50% + 0.9rem);
+  width: 1.2rem;
+  border-radius: 50%;
+  background: var(--alarm);
+  box-shadow: 0 0 0 2px var(--night);
+  color: var(--ink);
+  font-size: 0.85rem;
+  font-weight: 800;
+  line-height: 1.2rem;
+  text-align: center;
 }
 
 .calling svg { filter: drop-shadow(0 0 0.6rem var(--gold)); }

@@ -2,11 +2,18 @@
 import ./game
 import ./playback
 
+fn warning(is_unmatched: Bool) -> Text {
+  if is_unmatched { ", which you don't match yet" } else { "" }
+}
+
 pub view Bell(row: Size) {
+  live is_unmatched = game.board.is_row_unmatched(row)
+
   <button
     class="plain bell"
     class.calling={playback.singers.has(:bell(row))}
-    aria-label="Ring the chord of row {row + 1}"
+    class.unmatched={@is_unmatched}
+    aria-label="Ring the chord of row {row + 1}{warning(@is_unmatched)}"
     on.click={game.ring_chord(row)}
   >
     <svg viewBox="0 0 60 60" aria-hidden="true">
@@ -26,10 +33,13 @@ pub view Bell(row: Size) {
 }
 
 pub view Bird(column: Size) {
+  live is_unmatched = game.board.is_column_unmatched(column)
+
   <button
     class="plain bird"
     class.calling={playback.singers.any(singer => singer is :bird(spot) and spot.column == column)}
-    aria-label="Whistle the steps of column {column + 1}"
+    class.unmatched={@is_unmatched}
+    aria-label="Whistle the steps of column {column + 1}{warning(@is_unmatched)}"
     on.click={game.whistle(column)}
   >
     <svg viewBox="0 0 76 60" aria-hidden="true">

@@ -46,6 +46,9 @@ pub view Tools() {
       <Icon name={icons.redo_2}/>"Redo"
     </button>
     <button class="ghost" on.click={game.clear()}><Icon name={icons.eraser}/>"Clear"</button>
+    <button class="ghost" on.click={game.ask_for_hint()}>
+      <Icon name={icons.lightbulb}/>"Hint"
+    </button>
     <button class="ghost" on.click={game.start_over()}>
       <Icon name={icons.snowflake}/>"Start over"
     </button>

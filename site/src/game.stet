@@ -3,6 +3,7 @@ import storage
 import extra/undo
 import ./board { Board, Place, Work }
 import ./clues { Spot }
+import ./hints { Hint }
 import ./playback
 import ./progress { Progress }
 import ./rehearsal
@@ -18,7 +19,7 @@ pub table Mode | label: Str {
   listen       | "Listen"
 }
 
-live saved = storage.slot("icicle-choir", Progress {}, on.outside_change: @history.clear())
+live saved = storage.slot("icicle-choir", Progress {}, on.outside_change: forget_the_past())
 
 // Each tab keeps its own song open.
 pub var song = @saved.value.last_song
@@ -26,6 +27,8 @@ pub var mode = Mode.tune
 
 // This is none until the player picks a place in this song.
 var chosen: Place? = none
+pub var hint: Hint? = none
+pub var is_hint_explained = false
 var history = undo.History<Work>.new()
 
 live puzzle = songbook.compose(@song)
@@ -53,13 +56,19 @@ fn first_to_tune() -> Spot {
     else panic("every icicle is a starting note")
 }
 
+// Undo and a hint are both about the board as it was.
+fn forget_the_past() {
+  @history.clear()
+  @hint = none
+}
+
 pub fn open(number: Song) {
   if number == @song { return }
   playback.silence()
   @song = number
   @chosen = none
   @mode = :tune
-  @history.clear()
+  forget_the_past()
   @saved.change(it => it.last_song = number)
 }
 
@@ -74,6 +83,7 @@ fn change(make_change: fn(edit Board)) {
 }
 
 fn save(work: Work) {
+  if work.tuned != @board.work.tuned { @hint = none }
   (number, changed) = (@song, Board { puzzle: @puzzle, work })
   @saved.change(it => it.record(number, changed))
   if @is_thawed { play_tune() }
@@ -94,8 +104,19 @@ pub fn start_over() { change(it => it.work = Work {}) }
 pub fn refreeze() {
   number = @song
   playback.silence()
-  @history.clear()
+  forget_the_past()
   @saved.change(it => it.refreeze(number))
+}
+
+// The first press says where to look, and the second explains.
+pub fn ask_for_hint() {
+  found = hints.hint_for(@board) else return
+  @is_hint_explained = @hint is not none
+  @chosen = :icicle(found.spot)
+  @mode = :tune
+  @hint = found
+  number = @song
+  @saved.change(it => it.note_help(number))
 }
 
 pub fn play_tune() { playback.perform(tune.thaw_score(@puzzle)) }

@@ -2,7 +2,7 @@ import ./songbook { compose, song_count }
 
 test "following the hints finishes every song, with no wrong note on the way" {
   var board = Board { puzzle: compose(each(1..=song_count)) }
-  for _ in board.silent_spots() {
+  while not board.is_full() {
     hint = hint_for(board) else panic("there's no hint for an unfinished grid")
     right = board.puzzle.answer[hint.spot.row][hint.spot.column]
     expect board.note_at(hint.spot) is none and hint.explanation.ends_with("So it's {right.name}.")

@@ -49,3 +49,5 @@ pub fn open_song(tab: BrowserTab, song: Int) {
   tab.click("Songbook")
   tab.click(css("#song-{song}"))
 }
+
+pub fn coach(tab: BrowserTab) -> Text { tab.texts(css("#coach")).join("") }

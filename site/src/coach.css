@@ -1,0 +1,19 @@
+p {
+  min-height: 3lh;
+  margin: 0;
+  font-size: 1rem;
+  line-height: 1.4;
+}
+
+.tone-hint { color: var(--gold); }
+.tone-trouble { color: var(--alarm); }
+.tone-joy { color: var(--gold); font-size: 1.1rem; min-height: 4.2rem; }
+
+@media (max-width: 52rem) {
+  p,
+  .tone-joy {
+    min-height: 2lh;
+    font-size: 0.8rem;
+    line-height: 1.3;
+  }
+}

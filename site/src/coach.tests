@@ -1,0 +1,75 @@
+// The answer to the first song is mi la, mi re, sol la, and the last la is its starting note.
+import test_tabs { css, open_tab }
+import ./player { Ear, almost_thaw_first_song, coach, drawn_notes, icicle, thaw_first_song, tune }
+import ./speaker { Speaker }
+
+with test_tabs, Speaker = Ear {}
+
+test "the coach follows the mode and the selection" {
+  tab = open_tab("/")
+  expect coach(tab).starts_with("Ring a bell to hear")
+  tab.click(icicle(3, 2))
+  expect coach(tab).starts_with("An icicle in a scarf")
+  tab.click(css("#slate-1"))
+  expect coach(tab) == "Pencil in the 2 notes that you hear in row 2's chord."
+}
+
+test "the clues that don't match are marked and counted, but only once the grid is full" {
+  tab = open_tab("/")
+  almost_thaw_first_song(tab)
+  tune(tab, 1, 2, "sol")
+  expect tab.count(css(".unmatched")) == 0
+
+  tune(tab, 3, 1, "sol")
+  expect tab.name_of(css(".unmatched")) == "Ring the chord of row 1, which you don't match yet"
+  expect coach(tab).starts_with("Nearly! One clue")
+
+  tune(tab, 3, 1, "do")
+  expect coach(tab).starts_with("Not yet: 3 clues") and tab.count(css(".unmatched")) == 3
+  expect tab.is_visible("Ring the chord of row 3, which you don't match yet")
+  expect tab.is_visible("Whistle the steps of column 1, which you don't match yet")
+}
+
+test "a hint first points and then explains, and leaves the tuning to the player" {
+  tab = open_tab("/")
+  tab.click(icicle(2, 2))
+  tab.click("Listen")
+  tab.click("Hint")
+  expect coach(tab)
+    == "You can work out the icicle in row 1, column 1. Press Hint again for the answer."
+  tab.click("Hint")
+  expect coach(tab).ends_with("So it's mi.") and drawn_notes(tab) == "- - - - - la"
+
+  tab.click(css("#step-1-0"))
+  expect coach(tab).ends_with("So it's mi.")
+  tab.click("mi")
+  expect drawn_notes(tab) == "mi - - - - la" and coach(tab).starts_with("Ring a bell")
+  tab.click("Hint")
+  expect coach(tab).starts_with("You can work out the icicle in row 1, column 2.")
+}
+
+test "a hint goes when it may no longer be true" {
+  tab = open_tab("/")
+  tune(tab, 2, 2, "mi")
+  tab.click("Hint")
+  expect coach(tab).starts_with("The icicle in row 2, column 2 is out of tune.")
+  match each(0..3) {
+    0 => tab.click("Undo")
+    1 => player.open_song(tab, 2)
+    else => tune(open_tab("/"), 2, 2, "re")
+  }
+
+  expect coach(tab).starts_with("Ring a bell")
+}
+
+test "the ending only says that it was by ear if there was no hint" {
+  tab = open_tab("/")
+  tab.click("Hint")
+  tab.reload()
+  thaw_first_song(tab)
+  expect coach(tab).starts_with("It thaws! ")
+  tab.click("Freeze it again")
+  thaw_first_song(tab)
+  tab.click("Written clues")
+  expect coach(tab).starts_with("It thaws, and you did it all by ear!")
+}
