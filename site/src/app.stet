@@ -6,6 +6,7 @@ import ./contents { Contents }
 import ./controls
 import ./game
 import ./grid { Grid }
+import ./keyboard
 import ./scenery { Scenery }
 import ./songbook
 import ./speaker { Speaker }
@@ -16,7 +17,7 @@ with Speaker = Synth {}
 var shows_songbook = false
 
 view Page() {
-  <div class="page dark">
+  <div class="page" on.keydown={keyboard.handle(event)}>
     <Scenery is_dawn={game.is_thawed}/>
     <header>
       <h1>"The Icicle Choir"</h1>

@@ -78,6 +78,7 @@ view Cell(spot: Spot) {
       class.doubled={game.board.is_doubled(spot)}
       aria-label={describe(spot)}
       aria-current={if @is_selected { "true" }}
+      tabindex={if game.selected == :icicle(spot) { 0 } else { -1 }}
       on.click={game.select(:icicle(spot))}
     >
       <Icicle

@@ -23,6 +23,7 @@ pub view Slate(row: Size) {
     aria-label="{@owner} chord of row {row + 1}: {@words}"
     aria-current={if game.is_selected(:slate(row)) { "true" }}
     disabled={game.reveals_clues}
+    tabindex={if game.selected == :slate(row) { 0 } else { -1 }}
     on.click={game.select(:slate(row))}
   >
     if @notes.is_empty() { <Icon name={icons.pencil}/>"chord" }
@@ -53,6 +54,7 @@ pub view StepTag(spot: Spot) {
     class.whistled={playback.singers.has(:bird(spot))}
     aria-label="{@owner} step to {spot.words()}: {@words}"
     disabled={game.reveals_clues}
+    tabindex="-1"
     on.click={game.cycle_step(spot)}
   >
     if @step is some(known) { <Icon name={icon_for(known)}/><b>{known.name}</b> } else { "?" }
