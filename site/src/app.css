@@ -76,6 +76,13 @@ h2 {
   background: rgb(12 22 58 / 0.82);
 }
 
+/* This is as high after the thaw as before it, so the bars stay where they were. */
+.drawer {
+  display: grid;
+  align-content: space-between;
+  min-height: 6rem;
+}
+
 /* On a phone, the notes stay under the thumb while the grid scrolls behind them. */
 @media (max-width: 52rem) {
   .page { --around-grid: 25.5rem; }
@@ -99,6 +106,7 @@ h2 {
   }
 
   h2 { font-size: 1.1rem; }
+  .drawer { min-height: 5.4rem; }
 
   .desk {
     position: sticky;

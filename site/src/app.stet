@@ -6,6 +6,7 @@ import ./contents { Contents }
 import ./controls
 import ./game
 import ./grid { Grid }
+import ./help { Help }
 import ./keyboard
 import ./scenery { Scenery }
 import ./songbook
@@ -14,44 +15,60 @@ import ./synth { Synth }
 
 with Speaker = Synth {}
 
-var shows_songbook = false
+type Overlay = songbook | help
+
+var overlay: Overlay? = none
 
 view Page() {
   <div class="page" on.keydown={keyboard.handle(event)}>
     <Scenery is_dawn={game.is_thawed}/>
-    <header>
-      <h1>"The Icicle Choir"</h1>
-      <label>
-        <input
-          type="checkbox"
-          role="switch"
-          checked={game.shows_written}
-          on.change={game.show_written(checked)}
-        />
-        "Written clues"
-      </label>
-      <button class="ghost" aria-label="Songbook" on.click={@shows_songbook = true}>
-        <Icon name={icons.book_open}/><span class="wide-only">"Songbook"</span>
-      </button>
-    </header>
+    <TopBar/>
     <main>
-      <div class="stage"><Grid/></div>
       <hgroup>
         <p>"Song {game.song} of {songbook.song_count}"</p>
         <h2>{songbook.title(game.song)}</h2>
       </hgroup>
-      <div class="desk">
-        <Coach/>
-        <controls.Notes/>
-        if game.is_thawed {
-          <controls.Encore on.browse={@shows_songbook = true}/>
-        } else {
-          <controls.Modes/>
-          <controls.Tools/>
-        }
-      </div>
+      <div class="stage"><Grid/></div>
+      <Desk/>
     </main>
-    if @shows_songbook { <Contents on.close={@shows_songbook = false}/> }
+    if @overlay == some(:songbook) { <Contents on.close={@overlay = none}/> }
+    if @overlay == some(:help) { <Help on.close={@overlay = none}/> }
     <tooltips.Tooltips/>
+  </div>
+}
+
+view TopBar() {
+  <header>
+    <h1>"The Icicle Choir"</h1>
+    <label>
+      <input
+        type="checkbox"
+        role="switch"
+        checked={game.shows_written}
+        on.change={game.show_written(checked)}
+      />
+      "Written clues"
+    </label>
+    <button class="ghost" aria-label="Songbook" on.click={@overlay = :songbook}>
+      <Icon name={icons.book_open}/><span class="wide-only">"Songbook"</span>
+    </button>
+    <button class="ghost" aria-label="How to play" on.click={@overlay = :help}>
+      <Icon name={icons.circle_question_mark}/><span class="wide-only">"How to play"</span>
+    </button>
+  </header>
+}
+
+view Desk() {
+  <div class="desk">
+    <Coach/>
+    <controls.Notes/>
+    <div class="drawer">
+      if game.is_thawed {
+        <controls.Encore on.browse={@overlay = :songbook}/>
+      } else {
+        <controls.Modes/>
+        <controls.Tools/>
+      }
+    </div>
   </div>
 }

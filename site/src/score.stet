@@ -66,6 +66,10 @@ pub fn whistle_score(steps: [Step], column: Size) -> Score {
   })
 }
 
+pub fn sample_whistle(step: Step) -> Score {
+  [Beat { sounds: [slide_for(step)], singers: [], length: 850ms }]
+}
+
 // Two rows that have the same notes, in whatever order, sound and look the same.
 pub proof fn chord_conceals_order(a: Puzzle, b: Puzzle, row: Size) {
   require row < a.answer.size and row < b.answer.size

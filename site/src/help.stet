@@ -1,0 +1,69 @@
+// How to play.
+import icons { Icon }
+import widgets/dialog
+import widgets/shortcuts
+import ./callers { BellPicture, BirdPicture }
+import ./icicle { Icicle }
+import ./keyboard
+import ./playback
+import ./scale { Step }
+import ./score
+
+pub view Help(on.close) {
+  <dialog.Dialog class="help" aria-label="How to play" on.close={on.close()}>
+    <header>
+      <hgroup>
+        <h2>"How to play"</h2>
+        <p>"Give every icicle its note, and the choir thaws into a tune."</p>
+      </hgroup>
+      <button class="ghost icon" aria-label="Close" on.click={on.close()}>
+        <Icon name={icons.x}/>
+      </button>
+    </header>
+    <Lessons/>
+    <details>
+      <summary>"Keys"</summary>
+      <shortcuts.Sheet class="keys" commands={keyboard.commands}/>
+    </details>
+  </dialog.Dialog>
+}
+
+view Lessons() {
+  <div class="lessons">
+    <figure><BellPicture/></figure>
+    <p>
+      <b>"A bell rings its row's chord. "</b>
+      "The row uses exactly those notes, once each, but the bell doesn't say in what order."
+    </p>
+    <figure><BirdPicture/></figure>
+    <div>
+      <p>
+        <b>"A bird whistles its column, from the top down. "</b>
+        "Each whistle says if the next icicle is higher, lower or the same, but never by how much."
+      </p>
+      <div class="row" role="group" aria-label="Sample whistles">
+        for step in Step.all {
+          <button class="small" on.click={playback.perform(score.sample_whistle(step))}>
+            <Icon name={icons.volume_2}/>{step.name}
+          </button>
+        }
+      </div>
+    </div>
+    <figure><Icicle note={:mi} has_scarf={true}/></figure>
+    <p>
+      <b>"An icicle in a scarf is already in tune. "</b>
+      "From there, the clues lead to just one answer, and you never need to guess."
+    </p>
+    <figure><Icon name={icons.ear}/></figure>
+    <p>
+      <b>"Try things out. "</b>
+      "Choose Listen to test notes against a chord. An ear plays your own row or column, to compare with its clue."
+    </p>
+    <figure><Icon name={icons.pencil}/></figure>
+    <p>
+      <b>"Keep notes. "</b>
+      "Pencil in what an icicle might be, and press the dashed tags to jot down what you hear. "
+      "If you're stuck or have no sound, turn on Written clues."
+    </p>
+  </div>
+}

@@ -1,0 +1,17 @@
+import test_tabs { css, open_tab, role }
+import ./player { Ear, last_heard }
+import ./speaker { Speaker }
+
+with test_tabs, Speaker = Ear {}
+
+test "the help plays a sample of each whistle, and no bird in the grid joins in" {
+  tab = open_tab("/")
+  tab.click("How to play")
+  for (name, end) in [("higher", 2200), ("lower", 1300), ("same", 1750)] {
+    tab.click(role(:button, name))
+    expect last_heard() == [[:slide(1750, end)]] and tab.count(css(".calling")) == 0
+  }
+
+  tab.click("Close")
+  expect tab.count(role(:dialog)) == 0
+}
