@@ -143,19 +143,19 @@ pub fn select(place: Place) {
 
 pub fn press(note: Note) {
   place = @selected
-  if @mode == :tune
-      and place is :icicle(spot)
-      and not @board.is_starting_note(spot)
-      and not @is_thawed {
-    playback.ring(note, :icicle(spot))
+  if @mode == :tune and place is :icicle(spot) and can_tune(spot) {
+    // The thaw begins by hushing everything, so the note that causes it has to sound afterward.
     change(it => it.tune(spot, note))
+    playback.ring(note, :icicle(spot))
     return
   }
 
   // A slate only takes pencil, so there the Tune mode pencils too.
-  playback.ring(note, :bar(note))
   if @mode != :listen { change(it => it.toggle_pencil(place, note)) }
+  playback.ring(note, :bar(note))
 }
+
+fn can_tune(spot: Spot) -> Bool { not @is_thawed and not @board.is_starting_note(spot) }
 
 pub fn cycle_step(spot: Spot) { change(it => it.cycle_step(spot)) }
 

@@ -13,7 +13,10 @@ test "the last right note thaws the grid into its tune, which can be heard again
 
   player.tune(tab, 3, 1, "sol")
   expect player.is_thawed(tab) and tab.count(css(".drip")) == 6
-  heard = last_heard()
+
+  // The last note comes after the tune has been started, or the tune's hush would cut it off.
+  expect last_heard() == [[:chime(700)]]
+  heard = last_heard(before: 1)
   expect heard.size == 18 and heard[1] == [:chime(400), :chime(-800)]
   wait(1100ms)
   expect tab.texts(css(".singing")) == ["la"]

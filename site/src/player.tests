@@ -17,6 +17,7 @@ pub fn drawn_notes(tab: BrowserTab) -> Text {
   tab.texts(css(".icicle > svg")).map(name => if name.is_empty() { "-" } else { name }).join(" ")
 }
 
+// This stands in for the synthesizer. Tests read the calls that were made to it.
 pub data Ear {}
 
 pub Ear is Speaker {
@@ -24,9 +25,10 @@ pub Ear is Speaker {
   fn hush(self) {}
 }
 
-// The sounds of each beat in the latest score.
-pub fn last_heard() -> List<List<Sound>> {
-  call = Speaker.play.calls.last() else return []
+// The sounds of each beat in the latest score, or in one that many `before` it.
+pub fn last_heard(before: Int = 0) -> List<List<Sound>> {
+  calls = Speaker.play.calls
+  call = calls.get(calls.size - 1 - before) else return []
   call.args.score.map(beat => beat.sounds)
 }
 
