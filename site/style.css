@@ -21,6 +21,8 @@
   --foreground: var(--snow);
   --muted-foreground: var(--frost);
   --primary-text: #8fd3ff;
+  --secondary: #263a7a;
+  --muted: #263a7a;
   --accent: #263a7a;
   --border: #3a4f8f;
 }
@@ -58,4 +60,9 @@ button {
     animation: none !important;
     transition: none !important;
   }
+}
+
+/* An icicle that the arrow keys reach has to scroll clear of the desk. */
+@media (max-width: 60rem) and (orientation: portrait) {
+  html { scroll-padding-bottom: 15rem; }
 }

@@ -1,6 +1,6 @@
 .page {
   /* The height that the grid has to leave for everything else. */
-  --around-grid: 14rem;
+  --around-grid: 12.5rem;
   isolation: isolate;
   display: grid;
   grid-template-rows: auto 1fr;
@@ -11,6 +11,7 @@
 
 header {
   display: flex;
+  flex-wrap: wrap;
   align-items: center;
   gap: 0.25rem;
   padding: 0.75rem 1.5rem;
@@ -67,6 +68,9 @@ h2 {
 }
 
 .desk {
+  position: sticky;
+  z-index: 3;
+  bottom: 0;
   grid-area: desk;
   display: grid;
   gap: 0.9rem;
@@ -84,10 +88,12 @@ h2 {
 }
 
 /* On a phone, the notes stay under the thumb while the grid scrolls behind them. */
-@media (max-width: 52rem) {
-  .page { --around-grid: 25.5rem; }
+@media (max-width: 60rem) {
+  .page { --around-grid: 27rem; }
   header { padding: 0.4rem 0.4rem 0 0.9rem; }
-  h1 { font-size: 1.2rem; }
+  header label { gap: 0.35rem; margin: 0; font-size: 0.8rem; }
+  header button { padding-inline: 0.5rem; }
+  h1 { font-size: 1.15rem; }
 
   main {
     grid-template: "title" auto "stage" 1fr "desk" auto / minmax(0, 1fr);
@@ -109,13 +115,16 @@ h2 {
   .drawer { min-height: 5.4rem; }
 
   .desk {
-    position: sticky;
-    z-index: 3;
-    bottom: 0;
     gap: 0.4rem;
     padding: 0.6rem 0.75rem 0.4rem;
     border-width: 1px 0 0;
     border-radius: 1.1rem 1.1rem 0 0;
     background: rgb(12 22 58 / 0.96);
   }
+}
+
+/* A phone on its side has no height to spare, so the desk goes back beside the grid. */
+@media (max-width: 60rem) and (orientation: landscape) {
+  main { grid-template: "title title" auto "stage desk" 1fr / minmax(0, 1fr) 17rem; column-gap: 0; }
+  .desk { align-self: end; }
 }

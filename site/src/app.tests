@@ -50,3 +50,25 @@ test "an icicle sings when it's tuned or pressed, unless it's silent" {
   wait(1s)
   expect tab.count(css(".singing")) == 0
 }
+
+test "the largest grid fits across a phone, with its written clues whole" {
+  tab = open_tab("/")
+  (width, height) = each((320, 640), (390, 750), (740, 360))
+  tab.resize(width, height)
+  player.open_song(tab, 31)
+  tab.click("Written clues")
+  expect not tab.overflows_horizontally(css("html"))
+  expect not tab.overflows_horizontally(css(".chord"))
+  steps = tab.bounding_boxes(css(".step"))
+  for i in 1..steps.size { expect not steps[i - 1].overlaps(steps[i]) }
+}
+
+test "a hint scrolls its icicle out from behind the desk" {
+  tab = open_tab("/")
+  tab.resize(360, 500)
+  player.open_song(tab, 21)
+  tab.click("Hint")
+  wait(1s)
+  box = tab.bounding_box(css(".icicle[aria-current]"))
+  expect box.y >= 0.0 and box.y + box.height <= tab.bounding_box(css(".desk")).y
+}

@@ -18,7 +18,7 @@ svg {
   content: "!";
   position: absolute;
   top: 0.3rem;
-  left: calc(50% + 0.9rem);
+  right: calc(50% + 0.9rem);
   width: 1.2rem;
   border-radius: 50%;
   background: var(--alarm);
@@ -64,7 +64,7 @@ svg {
 .bird { width: 100%; height: clamp(2.75rem, var(--cell-height) * 0.5, 4.25rem); }
 .breast { fill: #f4705f; }
 .back { fill: #8fa3c8; }
-.dark-feathers { fill: #3d4c80; }
+.dark-feathers { fill: #232c55; stroke: #8fa3c8; stroke-linejoin: round; }
 .wing-bar { stroke: var(--snow); }
 .eye { fill: #fff; }
 .beak { fill: var(--gold); transform-origin: 56px 25.5px; transition: rotate 0.1s; }

@@ -9,7 +9,7 @@ p {
 .tone-trouble { color: var(--alarm); }
 .tone-joy { color: var(--gold); font-size: 1.1rem; min-height: 4.2rem; }
 
-@media (max-width: 52rem) {
+@media (max-width: 60rem) {
   p,
   .tone-joy {
     min-height: 2lh;

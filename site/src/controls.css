@@ -57,10 +57,10 @@
   gap: 0.5rem;
 }
 
+.encore button { height: 2.45rem; padding-inline: 0.25rem; }
 .encore .primary { grid-column: 1 / -1; }
-.encore button { padding-inline: 0.25rem; }
 
-@media (max-width: 52rem) {
+@media (max-width: 60rem) {
   .notes {
     --longest: 3.9rem;
     --shorter-by: 0.28rem;

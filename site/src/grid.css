@@ -1,6 +1,6 @@
 /* The cells share whatever room the window has, within limits that keep them easy to press. */
 .grid {
-  --cell-height: clamp(4.5rem, (100dvh - var(--around-grid)) / var(--rows), 10.5rem);
+  --cell-height: clamp(5.25rem, (100dvh - var(--around-grid)) / var(--rows), 10.5rem);
   --cell-width: min(var(--cell-height) * 1.25, (100cqw - var(--clue-width) - var(--echo-width)) / var(--columns));
   --clue-width: 7rem;
   --echo-width: 3.5rem;
@@ -31,7 +31,7 @@
   content: "";
   position: absolute;
   z-index: 1;
-  inset: -0.2rem calc(var(--echo-width) - 0.4rem) auto 0.4rem;
+  inset: -0.2rem var(--echo-width) auto 0.2rem;
   height: 0.7rem;
   border-radius: 1rem 1.4rem 0.5rem 0.6rem / 0.8rem 0.8rem 0.4rem 0.4rem;
   background: linear-gradient(#fff 35%, #b4cdf2);
@@ -70,7 +70,7 @@
 
 .icicle {
   position: absolute;
-  inset: 0.3rem 0.15rem 0.6rem;
+  inset: 0.35rem 0.15rem 0.7rem;
   display: block;
   width: auto;
   padding: 0;
@@ -80,6 +80,11 @@
 
 @media (hover: hover) {
   .icicle:hover { background: var(--glass); }
+}
+
+.icicle:focus-visible {
+  outline: 3px solid var(--gold);
+  outline-offset: -3px;
 }
 
 .icicle[aria-current] {
@@ -106,25 +111,6 @@
   text-shadow: 0 0 3px var(--night), 0 0 3px var(--night);
 }
 
-.drip {
-  position: absolute;
-  top: 88%;
-  left: calc(50% - 0.22rem);
-  width: 0.44rem;
-  height: 0.44rem;
-  border-radius: 0 50% 50%;
-  background: #e6f6ff;
-  rotate: 45deg;
-  opacity: 0;
-  animation: drip 2.9s ease-in infinite;
-}
-
-@keyframes drip {
-  0% { scale: 0.2; opacity: 0; }
-  55% { scale: 1; opacity: 1; translate: 0 0.3rem; }
-  75%, 100% { opacity: 0; translate: 0 3rem; }
-}
-
 .doubled::after {
   content: "×2";
   position: absolute;
@@ -137,9 +123,9 @@
   font-weight: 700;
 }
 
-@media (max-width: 52rem) {
+@media (max-width: 60rem) {
   .grid {
-    --clue-width: 4.5rem;
-    --echo-width: 2.1rem;
+    --clue-width: 4.9rem;
+    --echo-width: 2rem;
   }
 }

@@ -9,6 +9,15 @@ import ./scale { Note }
 import ./tags { Slate, StepTag }
 
 pub view Grid() {
+  // A hint may choose an icicle that's off the screen.
+  task follow_hint {
+    restart on game.hint
+
+    if game.hint is some(hint) {
+      Window.scroll_into_view("icicle-{hint.spot.row}-{hint.spot.column}")
+    }
+  }
+
   <div
     class="grid"
     role="group"
@@ -70,7 +79,10 @@ fn describe(spot: Spot) -> Text {
 view Cell(spot: Spot) {
   live is_selected = game.is_selected(:icicle(spot))
 
-  <div class="cell">
+  // The delays are scattered, so that the icicles don't drip in step.
+  live drip_delay = (spot.row * 1700 + spot.column * 1100) % 2900
+
+  <div class="cell" style.--drip-delay="{@drip_delay}ms">
     if spot.row > 0 { <StepTag spot={spot}/> }
     <button
       id="icicle-{spot.row}-{spot.column}"
@@ -84,9 +96,10 @@ view Cell(spot: Spot) {
       <Icicle
         note={game.board.note_at(spot)}
         has_scarf={game.board.is_starting_note(spot)}
+        is_dripping={game.is_thawed}
         is_singing={playback.singers.has(:icicle(spot))}
       />
-      if game.is_thawed { <Drip spot={spot}/> } else { <PencilMarks spot={spot}/> }
+      if not game.is_thawed { <PencilMarks spot={spot}/> }
     </button>
   </div>
 }
@@ -97,12 +110,4 @@ view PencilMarks(spot: Spot) {
       <span data-note={note.name} style.--rank={Int(note)}>{note.name}</span>
     }
   </span>
-}
-
-// The delays are scattered, so that the icicles don't drip in step.
-view Drip(spot: Spot) {
-  <span
-    class="drip"
-    style.animation-delay="{(spot.row * 1700 + spot.column * 1100) % 2900}ms"
-  ></span>
 }

@@ -33,7 +33,11 @@ svg {
 
 text {
   fill: var(--ink);
-  font-size: 15px;
+  stroke: var(--tint);
+  stroke-width: 2;
+  stroke-linejoin: round;
+  paint-order: stroke;
+  font-size: 16.5px;
   font-weight: 700;
   text-anchor: middle;
 }
@@ -52,4 +56,17 @@ text {
   20% { transform: skewX(3deg) scaleY(1.04); }
   50% { transform: skewX(-2deg); }
   75% { transform: skewX(1deg); }
+}
+
+.drip {
+  fill: #eef9ff;
+  transform-box: fill-box;
+  transform-origin: 50% 0;
+  animation: drip 2.9s ease-in var(--drip-delay) infinite backwards;
+}
+
+@keyframes drip {
+  0% { scale: 0; }
+  55% { scale: 1; translate: 0 0; opacity: 1; }
+  75%, 100% { translate: 0 40px; opacity: 0; }
 }

@@ -13,11 +13,17 @@ fn outline(length: Int) -> Text { "M 3 0 {right_edge(length)} C 22 50 13 34 12 9
 fn shaded_side(length: Int) -> Text { "M 50 0 {right_edge(length)} C 41 60 50 34 50 0 Z" }
 
 // A starting note wears a scarf.
-pub view Icicle(note: Note?, has_scarf: Bool = false, is_singing: Bool = false) {
+pub view Icicle(
+  note: Note?,
+  has_scarf: Bool = false,
+  is_singing: Bool = false,
+  is_dripping: Bool = false,
+) {
   live length = length_of(note)
 
   <svg
     viewBox="0 0 70 102"
+    preserveAspectRatio="xMidYMin"
     aria-hidden="true"
     data-note={note.map(sung => sung.name)}
     class.silent={note is none}
@@ -27,8 +33,11 @@ pub view Icicle(note: Note?, has_scarf: Bool = false, is_singing: Bool = false) 
     <path class="shade" d={shaded_side(@length)}/>
     <path class="glint" d="M 17 8 Q 17.5 16 19.5 23"/>
     <Face is_awake={note is not none} is_singing={is_singing}/>
+    if is_dripping {
+      <path class="drip" d="M 35 {@length - 3} l 2.8 6 a 3.1 3.1 0 1 1 -5.6 0 Z"/>
+    }
     if has_scarf { <Scarf/> }
-    if note is some(sung) { <text x="35" y="51">{sung.name}</text> }
+    if note is some(sung) { <text x="35" y="53">{sung.name}</text> }
   </svg>
 }
 

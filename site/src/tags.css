@@ -8,7 +8,7 @@
   border: 1px dashed #8fa8d6;
   background: #182658;
   color: var(--frost);
-  font-size: clamp(0.68rem, var(--cell-height) * 0.125, 0.9rem);
+  font-size: clamp(0.68rem, min(var(--cell-height) * 0.13, var(--cell-width) * 0.14), 0.9rem);
   font-style: italic;
   line-height: 1.1;
   white-space: nowrap;
@@ -29,11 +29,9 @@ b {
 }
 
 .slate {
-  flex-wrap: wrap;
-  gap: 0 0.35em;
+  gap: 0.3em;
   min-width: 80%;
-  max-width: 100%;
-  padding: 0.15em 0.4em;
+  padding: 0.15em 0.3em;
   border-radius: 0.45rem;
 }
 
@@ -45,12 +43,12 @@ b {
 .step {
   position: absolute;
   z-index: 2;
-  top: -0.7rem;
+  top: -0.8rem;
   left: 50%;
   translate: -50%;
   gap: 0.15em;
   min-width: 2.4rem;
-  padding: 0 0.5em;
+  padding: 0 0.4em;
   border-radius: 1rem;
   color: var(--snow);
   transition: scale 0.15s, background-color 0.15s;
@@ -62,4 +60,8 @@ b {
   background: var(--gold);
   box-shadow: 0 0 1rem var(--gold);
   color: var(--ink);
+}
+
+@media (max-width: 23rem) {
+  .step :global(svg) { display: none; }
 }
