@@ -13,14 +13,15 @@
   --glass-edge: rgb(190 220 255 / 0.24);
   --gold: #ffd98a;
   --alarm: #ff9d94;
+}
 
-  /* It's always night here, so these replace the look's grays. */
+/* The page is always dark, and these replace the look's grays with the colors of the night. */
+:root.dark {
   --background: #14214f;
   --card: #14214f;
   --popover: #14214f;
   --foreground: var(--snow);
   --muted-foreground: var(--frost);
-  --primary-text: #8fd3ff;
   --secondary: #263a7a;
   --muted: #263a7a;
   --accent: #263a7a;

@@ -17,7 +17,7 @@ data Partial { ratio: F64, volume: F64, seconds: F64 }
 // The overtones that last are octaves, since any other would sound like an extra note of a chord.
 // The last is the tick of ice being struck, which is over too soon to have a pitch.
 const chime_partials = [
-  Partial { ratio: 1.0, volume: 1.0, seconds: 3.6 },
+  Partial { ratio: 1.0, volume: 1.0, seconds: 4.8 },
   Partial { ratio: 2.0, volume: 0.22, seconds: 1.8 },
   Partial { ratio: 4.0, volume: 0.1, seconds: 0.7 },
   Partial { ratio: 9.4, volume: 0.06, seconds: 0.06 },
