@@ -72,3 +72,16 @@ test "a hint scrolls its icicle out from behind the desk" {
   box = tab.bounding_box(css(".icicle[aria-current]"))
   expect box.y >= 0.0 and box.y + box.height <= tab.bounding_box(css(".desk")).y
 }
+
+test "a lower note is a longer icicle, and is penciled on a lower rung" {
+  tab = open_tab("/")
+  tune(tab, 1, 1, "do")
+  tune(tab, 1, 2, "sol")
+  tab.click("Pencil")
+  for name in ["re", "la"] { player.press_note(tab, name) }
+  wait(1s)
+  lengths = tab.bounding_boxes(css(".ice")).map(box => box.height)
+  expect lengths[0] > lengths[1] > lengths[5]
+  expect tab.bounding_box(css(".ladder [data-note=re]")).y
+    > tab.bounding_box(css(".ladder [data-note=la]")).y
+}

@@ -47,6 +47,8 @@ test "an ear plays the player's own notes, with a rest for a silent icicle" {
   expect tab.is_disabled("Hear your row 1") and tab.is_disabled("Hear your column 1")
   tune(tab, 1, 1, "sol")
   tune(tab, 1, 2, "do")
+  tab.click("Hear your row 3")
+  expect last_heard() == [[:chime(900)]]
   tab.click("Hear your row 1")
   expect last_heard() == [[:chime(700), :chime(0)]]
   tab.click("Hear your column 2")

@@ -19,3 +19,10 @@ test "no song has a starting note that it could do without" {
     expect all_answers(fewer).size > 1
   }
 }
+
+// Saved work refers to a song by its number, so a change to the composer mustn't change the songs.
+test "the songs are the ones that people's saved work belongs to" {
+  expect compose(19).answer
+    == [[:mi, :do, :re, :sol], [:sol, :re, :la, :mi], [:do, :la, :sol, :mi], [:mi, :re, :la, :sol]]
+  expect compose(31).answer.last() == some([:re, :do, :la, :sol])
+}

@@ -59,3 +59,16 @@ test "each step's tag glows while it's being whistled" {
   wait(900ms)
   expect tab.count(css(".whistled")) == 0
 }
+
+test "a step's arrow points the way that its word says" {
+  tab = open_tab("/")
+  tab.click("Written clues")
+
+  // Each path begins with the arrow's head: at the top right, the bottom right, and the middle
+  // right.
+  for (id, head) in [
+    ("step-2-0", "M13 5H19V11"), ("step-1-1", "M19 13V19H13"), ("step-1-0", "M18 8L22 12"),
+  ] {
+    expect (tab.attribute(css("#{id} path"), "d") else "").starts_with(head)
+  }
+}
