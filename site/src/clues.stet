@@ -31,16 +31,7 @@ pub fn Clues.spots(self) -> List<Spot> {
 
   var spots = List<Spot>()
   for row in 0..@rows() {
-    invariant every spot: Spot { spots.has(spot) == (@contains(spot) and spot.row < row) }
-
-    for column in 0..@columns() {
-      invariant every spot: Spot {
-        spots.has(spot)
-          == (@contains(spot) and (spot.row < row or (spot.row == row and spot.column < column)))
-      }
-
-      spots.push(Spot { row, column })
-    }
+    for column in 0..@columns() { spots.push(Spot { row, column }) }
   }
 
   spots

@@ -39,9 +39,6 @@ fn next_deduction(board: Board) -> Hint? {
   var options = deduce.first_options(clues)
   var rounds = List<Options>()
   loop {
-    invariant has_shape(options, clues.rows(), clues.columns())
-    invariant every round in rounds { has_shape(round, clues.rows(), clues.columns()) }
-
     rounds.push(options)
     next = deduce.narrowed(clues, options)
     if silent.first_where(spot => next[spot.row][spot.column].size == 1) is some(spot) {

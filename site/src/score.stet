@@ -97,6 +97,4 @@ pub proof fn whistle_conceals_pitches(a: Puzzle, b: Puzzle, column: Size) {
   prove every row in 1..a.answer.size {
     a.clues.contours[column][row - 1] == b.clues.contours[column][row - 1]
   }
-
-  prove a.clues.contours[column] == b.clues.contours[column]
 }

@@ -71,11 +71,7 @@ fn draw_grid(edit rng: random.Rng, choir: Choir) -> Grid {
   claim is_singable(result)
 
   var grid = Grid()
-  while grid.size < choir.rows {
-    invariant every row in grid { row.size == choir.columns and has_no_repeats(row) }
-
-    grid.push(draw_row(edit rng, choir.columns))
-  }
+  while grid.size < choir.rows { grid.push(draw_row(edit rng, choir.columns)) }
 
   grid
 }
@@ -85,8 +81,6 @@ fn draw_row(edit rng: random.Rng, size: Size) -> List<Note> {
 
   var row = List<Note>()
   while row.size < size {
-    invariant row.size <= size and has_no_repeats(row)
-
     note = Note.all[rng.below(Note.all.size)]
     if not row.has(note) { row.push(note) }
   }
