@@ -34,7 +34,7 @@ Proved, for any grid:
   slide goes the way that its step does, and starts and ends at least a semitone from every note of
   the scale, in any octave.
 - **The board counts as thawed exactly when it's full and obeys the clues.**
-- **A starting note always shows as itself,** whatever is pressed or has been saved. Tuning one
+- **The board keeps each starting note,** whatever is pressed or has been saved. Tuning one
   icicle changes no other, and penciling a note changes none.
 - **Recording a move never takes away a song's award, or lowers it.**
 

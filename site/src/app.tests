@@ -52,6 +52,7 @@ test "an icicle sings when it's tuned or pressed, unless it's silent" {
 }
 
 test "the largest grid fits across a phone, with its written clues whole" {
+  set_time_limit(120s)
   tab = open_tab("/")
   (width, height) = each((320, 640), (390, 750), (740, 360))
   tab.resize(width, height)

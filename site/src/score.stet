@@ -27,7 +27,8 @@ pub fn solo(note: Note, singer: Singer) -> Beat {
 }
 
 pub fn chord_score(chord: [Note], row: Size) -> Score {
-  claim result.size == 1 and result[0].sounds == chord.map(chime_of)
+  claim result.size == 1 and result[0].sounds.size == chord.size
+  claim every i, note in chord { result[0].sounds[i] == :chime(note.cents) }
 
   [Beat { sounds: chord.map(chime_of), singers: [:bell(row)], length: 1400ms }]
 }
