@@ -95,6 +95,26 @@ test "two tabs share their work, and neither can undo the other's" {
   expect drawn_notes(second) == "do re mi - - la"
 }
 
+// The first release saved this, so every later one has to read it.
+const first_release_save = `{"last_song":23,"shows_written":false,"attempts":[`
+  + `[2,{"work":{"tuned":[],"penciled":[],"guessed_steps":[]},"had_help":true}],`
+  + `[23,{"work":{"tuned":[[{"row":3,"column":1},"la"]],`
+  + `"penciled":[[{"icicle":{"row":1,"column":2}},["re"]],[{"slate":2},["mi"]]],`
+  + `"guessed_steps":[[{"row":1,"column":0},"higher"]]},"had_help":false}]],`
+  + `"awards":[[1,"by_ear"],[3,"thawed"]]}`
+
+test "work that the first release saved comes back, on the song that it was made for" {
+  tab = open_blank_tab()
+  tab.store(:local, "icicle-choir", first_release_save)
+  tab.visit("/")
+  expect tab.texts(css("hgroup > *")) == ["Song 23 of 36", "Geese Going South"]
+  expect drawn_notes(tab) == "sol - - - - - - - - - - - re la - -"
+  expect tab.name_of(player.icicle(2, 3)) == "Row 2, column 3: silent, penciled re"
+  expect tab.texts(css(".tag b")) == ["higher", "mi"]
+  tab.click("Songbook")
+  expect tab.texts(css("#tally")) == ["2 of 36 thawed, 1 by ear"]
+}
+
 test "saved text that makes no sense gives a fresh start" {
   tab = open_blank_tab()
   tab.store(:local, "icicle-choir", each("[", `{"last_song":37}`, `{"last_song":0}`))

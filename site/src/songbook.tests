@@ -1,4 +1,6 @@
+import ./clues { Spot }
 import ./helpers { all_answers }
+import ./sheets { sheet_for }
 
 expect titles.size == song_count
 expect Choir.all.flat_map(songs_for) == List.filled_by(song_count, i => i + 1)
@@ -22,7 +24,15 @@ test "no song has a starting note that it could do without" {
 
 // Saved work refers to a song by its number, so a change to the composer mustn't change the songs.
 test "the songs are the ones that people's saved work belongs to" {
-  expect compose(19).answer
-    == [[:mi, :do, :re, :sol], [:sol, :re, :la, :mi], [:do, :la, :sol, :mi], [:mi, :re, :la, :sol]]
-  expect compose(31).answer.last() == some([:re, :do, :la, :sol])
+  song = each(1..=song_count)
+  puzzle = compose(song)
+  written = List.filled_by(puzzle.answer.size, row => {
+    List.filled_by(puzzle.answer[row].size, column => {
+      star = if puzzle.clues.starting_notes.has(Spot { row, column }) { "*" } else { "" }
+      "{puzzle.answer[row][column].name}{star}"
+    })
+  })
+
+  expect written == sheet_for(song).grid
+  expect title(song) == sheet_for(song).title
 }
