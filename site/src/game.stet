@@ -164,10 +164,22 @@ pub fn clear() {
   change(it => it.clear(place))
 }
 
-pub fn ring_chord(row: Size) { playback.perform(score.chord_score(@clues.chords[row], row)) }
+pub fn ring_chord(row: Size) {
+  claim playback.perform called
+  claim before playback.perform(played) {
+    last score.chord_score(row: row) returned made and played == made
+  }
+
+  playback.perform(score.chord_score(@clues, row))
+}
 
 pub fn whistle(column: Size) {
-  playback.perform(score.whistle_score(@clues.contours[column], column))
+  claim playback.perform called
+  claim before playback.perform(played) {
+    last score.whistle_score(column: column) returned made and played == made
+  }
+
+  playback.perform(score.whistle_score(@clues, column))
 }
 
 pub fn rehearse_row(row: Size) { playback.perform(rehearsal.row_score(@board, row)) }

@@ -1,5 +1,5 @@
 // What each clue sounds like. A score is plain data, so claims can say what it gives away.
-import ./clues { Spot }
+import ./clues { Clues, Spot }
 import ./puzzle { Puzzle }
 import ./scale { Note, Step, step_between }
 
@@ -26,11 +26,13 @@ pub fn solo(note: Note, singer: Singer) -> Beat {
   Beat { sounds: [chime_of(note)], singers: [singer], length: 600ms }
 }
 
-pub fn chord_score(chord: [Note], row: Size) -> Score {
-  claim result.size == 1 and result[0].sounds.size == chord.size
-  claim every i, note in chord { result[0].sounds[i] == :chime(note.cents) }
+pub fn chord_score(clues: Clues, row: Size) -> Score {
+  require row < clues.rows()
+  claim result.size == 1 and result[0].sounds.size == clues.chords[row].size
+  claim every i, note in clues.chords[row] { result[0].sounds[i] == :chime(note.cents) }
+  claim result[0].singers == [:bell(row)]
 
-  [Beat { sounds: chord.map(chime_of), singers: [:bell(row)], length: 1400ms }]
+  [Beat { sounds: clues.chords[row].map(chime_of), singers: [:bell(row)], length: 1400ms }]
 }
 
 // At least a semitone from every note of the scale, in any octave.
@@ -56,10 +58,13 @@ fn slide_for(step: Step) -> Sound {
   }
 }
 
-pub fn whistle_score(steps: [Step], column: Size) -> Score {
-  claim result.size == steps.size
-  claim every i, beat in result { beat.sounds == [slide_for(steps[i])] }
+pub fn whistle_score(clues: Clues, column: Size) -> Score {
+  require column < clues.columns()
+  claim result.size == clues.contours[column].size
+  claim every i, beat in result { beat.sounds == [slide_for(clues.contours[column][i])] }
+  claim every i, beat in result { beat.singers == [:bird(Spot { row: i + 1, column })] }
 
+  steps = clues.contours[column]
   List.filled_by(steps.size, i => Beat {
     sounds: [slide_for(steps[i])],
     singers: [:bird(Spot { row: i + 1, column })],
@@ -71,11 +76,41 @@ pub fn sample_whistle(step: Step) -> Score {
   [Beat { sounds: [slide_for(step)], singers: [], length: 850ms }]
 }
 
+// A bell never misleads. It chimes each note of its own row in the answer, once, and nothing else.
+pub proof fn chord_is_true(puzzle: Puzzle, row: Size) {
+  require row < puzzle.answer.size
+
+  spec sounds = chord_score(puzzle.clues, row)[0].sounds
+  claim every note in puzzle.answer[row] { sounds.has(:chime(note.cents)) }
+  claim every sound in sounds {
+    any note in puzzle.answer[row] { sound == :chime(note.cents) }
+  }
+
+  claim every i in 0..sounds.size {
+    every j in 0..i { sounds[i] != sounds[j] }
+  }
+}
+
+// Nor does a bird. Its slides rise and fall as its own column does in the answer, from the top
+// down.
+pub proof fn whistle_is_true(puzzle: Puzzle, column: Size) {
+  require column < puzzle.clues.columns()
+
+  spec beats = whistle_score(puzzle.clues, column)
+  claim beats.size == puzzle.answer.size - 1
+  claim every row in 0..beats.size {
+    rise = puzzle.answer[row + 1][column].cents - puzzle.answer[row][column].cents
+    beats[row].sounds is [:slide(from, to)]
+      and (to > from) == (rise > 0)
+      and (to < from) == (rise < 0)
+  }
+}
+
 // Two rows that have the same notes, in whatever order, sound and look the same.
 pub proof fn chord_conceals_order(a: Puzzle, b: Puzzle, row: Size) {
   require row < a.answer.size and row < b.answer.size
   require every note: Note { a.answer[row].has(note) == b.answer[row].has(note) }
-  claim chord_score(a.clues.chords[row], row) == chord_score(b.clues.chords[row], row)
+  claim chord_score(a.clues, row) == chord_score(b.clues, row)
 
   prove a.clues.chords[row] == b.clues.chords[row]
 }
@@ -92,8 +127,7 @@ pub proof fn whistle_conceals_pitches(a: Puzzle, b: Puzzle, column: Size) {
     step_down_to(a, row, column) == step_down_to(b, row, column)
   }
 
-  claim whistle_score(a.clues.contours[column], column)
-    == whistle_score(b.clues.contours[column], column)
+  claim whistle_score(a.clues, column) == whistle_score(b.clues, column)
 
   prove every row in 1..a.answer.size {
     a.clues.contours[column][row - 1] == b.clues.contours[column][row - 1]

@@ -1,8 +1,9 @@
-// Every song as it was first published.
+// Every song as it was first published, and its clues worked out without the page's own code.
 //
 // Saved work and stars refer to a song by its number. If a test disagrees with this list, mend the
 // composer and not the list. A new song goes at the end.
-import ./scale { Note }
+import ./scale { Note, Step }
+import ./score { Sound }
 import ./songbook { Song }
 
 // Commas part the rows, and a star follows each starting note.
@@ -37,12 +38,30 @@ const published: List<(Text, Text)> = [
   ("The Ice House", "do re la sol, re la sol* mi, mi do re la, la sol* re mi"),
   ("Juniper", "do sol mi la*, mi sol re la, re sol mi do, re mi la sol*"),
   ("A Hush of Snow", "do re la* sol, sol do re mi, do la* sol re, do la sol mi"),
-  ("Solstice", "re* do* mi la, do la sol mi, do re sol mi, mi la sol do, re sol la mi, re do la sol"),
-  ("The Still Waterfall", "la* mi re sol, do sol mi re, re la mi sol, re la sol do, do sol* mi re, re la do mi"),
-  ("Glacier Hymn", "re sol do la, do sol la mi, do* re sol mi, la mi do sol, sol re mi la, re mi sol do*"),
-  ("Polar Night", "sol do mi re, sol do la re, la do re mi, la sol do re, mi re* sol do, la sol* mi do"),
-  ("Northern Lights", "re mi la do, mi sol la re, do sol la re, la re* mi do, re mi la sol, re la do sol*"),
-  ("The Long Thaw", "la re sol mi, do re la* sol, sol mi re do, sol la do mi, re mi la sol*, la mi do sol"),
+  (
+    "Solstice",
+    "re* do* mi la, do la sol mi, do re sol mi, mi la sol do, re sol la mi, re do la sol",
+  ),
+  (
+    "The Still Waterfall",
+    "la* mi re sol, do sol mi re, re la mi sol, re la sol do, do sol* mi re, re la do mi",
+  ),
+  (
+    "Glacier Hymn",
+    "re sol do la, do sol la mi, do* re sol mi, la mi do sol, sol re mi la, re mi sol do*",
+  ),
+  (
+    "Polar Night",
+    "sol do mi re, sol do la re, la do re mi, la sol do re, mi re* sol do, la sol* mi do",
+  ),
+  (
+    "Northern Lights",
+    "re mi la do, mi sol la re, do sol la re, la re* mi do, re mi la sol, re la do sol*",
+  ),
+  (
+    "The Long Thaw",
+    "la re sol mi, do re la* sol, sol mi re do, sol la do mi, re mi la sol*, la mi do sol",
+  ),
 ]
 
 // `grid` has the words of the list above, stars and all.
@@ -50,16 +69,48 @@ pub data Sheet { title: Text, grid: List<List<Text>> }
 
 pub fn sheet_for(song: Song) -> Sheet {
   (title, rows) = published[song - 1]
-  Sheet { title, grid: rows.split(',').list().map(row => row.trim().split(' ').list().map(word => "{word}")) }
+  Sheet {
+    title,
+    grid: rows.split(',').list().map(row => row.trim().split(' ').list().map(word => "{word}")),
+  }
 }
 
 pub fn Sheet.rows(self) -> Size { @grid.size }
 pub fn Sheet.columns(self) -> Size { @grid[0].size }
 
-pub fn Sheet.is_starting_note(self, row: Size, column: Size) -> Bool {
-  @grid[row][column].ends_with("*")
-}
-
 pub fn Sheet.note(self, row: Size, column: Size) -> Note {
   Note.from_name(@grid[row][column].replace("*", "")) else panic("a sheet has only notes")
+}
+
+table semitones(note: Note) -> Int {
+  :do  => 0
+  :re  => 2
+  :mi  => 4
+  :sol => 7
+  :la  => 9
+}
+
+pub fn chime(note: Note) -> Sound { :chime(100 * semitones(note)) }
+
+table slide(step: Step) -> Sound {
+  :higher => :slide(1750, 2200)
+  :lower  => :slide(1750, 1300)
+  :same   => :slide(1750, 1750)
+}
+
+pub fn Sheet.row_notes(self, row: Size) -> List<Note> {
+  List.filled_by(@columns(), column => @note(row, column))
+}
+
+pub fn Sheet.chord(self, row: Size) -> List<Note> { @row_notes(row).sorted_by(semitones) }
+
+pub fn Sheet.steps(self, column: Size) -> List<Step> {
+  List.filled_by(@rows() - 1, row => {
+    rise = semitones(@note(row + 1, column)) - semitones(@note(row, column))
+    if rise > 0 { :higher } else if rise < 0 { :lower } else { :same }
+  })
+}
+
+pub fn Sheet.whistle(self, column: Size) -> List<List<Sound>> {
+  @steps(column).map(step => [slide(step)])
 }
