@@ -7,13 +7,18 @@ import ./controls
 import ./game
 import ./grid { Grid }
 import ./help { Help }
+import ./hints
 import ./keyboard
+import ./progress
 import ./scenery { Scenery }
 import ./songbook
 import ./speaker { Speaker }
 import ./synth { Synth }
 
 with Speaker = Synth {}
+
+// No part of the page can get a hint without its being counted as help.
+claim never uses hints.hint_for except [progress.Progress.take_hint]
 
 type Overlay = songbook | help
 

@@ -1,17 +1,9 @@
-import test_tabs { BrowserTab, css, open_tab, role, wait }
+import test_tabs { css, open_tab, role, wait }
 import ./helpers { all_answers }
-import ./player { Ear, drawn_notes, is_thawed, open_song, thaw_first_song, tune }
+import ./player { Ear, drawn_notes, is_thawed, look_up, open_song, thaw_first_song, tune }
 import ./speaker { Speaker }
 
 with test_tabs, Speaker = Ear {}
-
-// The songbook's tally, and what it says about one song.
-fn look_up(tab: BrowserTab, song: Int) -> List<Text> {
-  tab.click("Songbook")
-  lines = tab.texts(css("#tally")) + [tab.name_of(css("#song-{song}"))]
-  tab.click("Close")
-  lines
-}
 
 test "each song keeps its own work, and the last one is open after a reload" {
   tab = open_tab("/")

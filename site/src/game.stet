@@ -1,5 +1,6 @@
 // The song that's open, and the moves that a player can make in it.
 import storage
+import tab
 import extra/undo
 import ./board { Board, Place, Work }
 import ./clues { Spot }
@@ -19,7 +20,7 @@ pub table Mode | label: Str {
   listen       | "Listen"
 }
 
-live saved = storage.slot("icicle-choir", Progress {}, on.outside_change: forget_the_past())
+live saved = storage.slot("icicle-choir", Progress(), on.outside_change: forget_the_past())
 
 // Each tab keeps its own song open.
 pub var song = @saved.value.last_song
@@ -35,14 +36,21 @@ live puzzle = songbook.compose(@song)
 pub live clues = @puzzle.clues
 pub live attempt = @saved.value.attempt(@song)
 pub live progress_made = @saved.value
-pub live board = Board { puzzle: @puzzle, work: @attempt.work }
+pub live board = @saved.value.board(@song, @puzzle)
 pub live is_thawed = @board.is_thawed()
 pub live can_undo = @history.can_undo() and not @is_thawed
 pub live can_redo = @history.can_redo() and not @is_thawed
 pub live shows_written = @saved.value.shows_written
+pub live reveals_clues = @saved.value.reveals_clues(@song, @puzzle)
 
-// Once the ice has thawed, the clues have nothing left to hide.
-pub live reveals_clues = @shows_written or @is_thawed
+// The switch may have been turned on in another song, in another tab or on an earlier visit. A tab
+// that's out of sight waits, since nobody is reading it.
+task take_written_clues {
+  run while @shows_written and not @reveals_clues and tab.visible
+
+  (number, current) = (@song, @puzzle)
+  @saved.change(it => it.take_written_clues(number, current))
+}
 
 pub live selected: Place = match @chosen {
   none => :icicle(first_to_tune())
@@ -69,7 +77,7 @@ pub fn open(number: Song) {
   @chosen = none
   @mode = :tune
   forget_the_past()
-  @saved.change(it => it.last_song = number)
+  @saved.change(it => it.open(number))
 }
 
 // A thawed grid is left alone, so that a stray press can't spoil it.
@@ -102,35 +110,27 @@ pub fn redo_move() {
 pub fn start_over() { change(it => it.work = Work {}) }
 
 pub fn refreeze() {
-  number = @song
+  (number, current) = (@song, @puzzle)
   playback.silence()
   forget_the_past()
-  @saved.change(it => it.refreeze(number))
+  @saved.change(it => it.refreeze(number, current))
 }
 
 // The first press says where to look, and the second explains.
 pub fn ask_for_hint() {
-  found = hints.hint_for(@board) else return
+  (number, current) = (@song, @puzzle)
+  found = @saved.change(it => it.take_hint(number, current)) else return
   @is_hint_explained = @hint is not none
   @chosen = :icicle(found.spot)
   @mode = :tune
   @hint = found
-  number = @song
-  @saved.change(it => it.note_help(number))
 }
 
 pub fn play_tune() { playback.perform(tune.thaw_score(@puzzle)) }
 
 pub fn choose_mode(wanted: Mode) { @mode = wanted }
 
-// Turning written clues off counts as help too, since they were showing until then.
-pub fn show_written(is_shown: Bool) {
-  (number, is_help) = (@song, not @is_thawed)
-  @saved.change(it => {
-    it.shows_written = is_shown
-    if is_help { it.note_help(number) }
-  })
-}
+pub fn show_written(is_shown: Bool) { @saved.change(it => it.show_written(is_shown)) }
 
 pub fn is_selected(place: Place) -> Bool { @selected == place and not @is_thawed }
 

@@ -1,6 +1,8 @@
 // Steps that the page tests share. Rows and columns count from 1, as they do on the page.
 import test_tabs { BrowserTab, css }
 import ./score { Score, Sound }
+import ./sheets { sheet_for }
+import ./songbook { Song }
 import ./speaker { Speaker }
 
 pub fn icicle(row: Int, column: Int) -> Text { css("#icicle-{row - 1}-{column - 1}") }
@@ -45,11 +47,27 @@ pub fn thaw_first_song(tab: BrowserTab) {
   tune(tab, 3, 1, "sol")
 }
 
+// Tunes every icicle of the song that's open.
+pub fn thaw(tab: BrowserTab, song: Song) {
+  sheet = sheet_for(song)
+  for row in 0..sheet.rows() {
+    for column, note in sheet.row_notes(row) { tune(tab, row + 1, column + 1, note.name) }
+  }
+}
+
 pub fn is_thawed(tab: BrowserTab) -> Bool { tab.count(css(".dawn")) == 1 }
 
 pub fn open_song(tab: BrowserTab, song: Int) {
   tab.click("Songbook")
   tab.click(css("#song-{song}"))
+}
+
+// The songbook's tally, and what it says about one song.
+pub fn look_up(tab: BrowserTab, song: Int) -> List<Text> {
+  tab.click("Songbook")
+  lines = tab.texts(css("#tally")) + [tab.name_of(css("#song-{song}"))]
+  tab.click("Close")
+  lines
 }
 
 pub fn coach(tab: BrowserTab) -> Text { tab.texts(css("#coach")).join("") }

@@ -1,6 +1,8 @@
 // All that's kept between visits.
 import json { Json }
 import ./board { Board, Work }
+import ./hints { Hint }
+import ./puzzle { Puzzle }
 import ./songbook { Song }
 
 // A song is thawed by ear if that took no written clues and no hints.
@@ -15,20 +17,59 @@ pub table Standing | label: Str {
 
 pub data Attempt { work: Work = Work {}, had_help: Bool = false }
 
-pub data Progress {
-  last_song: Song = 1,
-  shows_written: Bool = false,
-  attempts: Map<Song, Attempt> = Map(),
-  awards: Map<Song, Award> = Map(),
+// Help is put on record before it's shown, so the star's rule needn't know how a player came by it.
+pub type Progress {
+  pub readonly last_song: Song = 1,
+  pub readonly shows_written: Bool = false,
+  pub readonly attempts: Map<Song, Attempt> = Map(),
+  pub readonly awards: Map<Song, Award> = Map(),
 }
+  // No award is ever taken away or lowered.
+  claim every method {
+    every song, award in old @awards { @awards.get(song) == some(award) or @has_star(song) }
+  }
+  // An attempt that had help never wins a star.
+  claim every method {
+    every song: Song {
+      if (old self).had_help(song) or @had_help(song) {
+        @has_star(song) == (old self).has_star(song)
+      }
+    }
+  }
+  // Only a fresh attempt forgets help.
+  claim every method except [refreeze] {
+    every song: Song {
+      if (old self).had_help(song) { @had_help(song) }
+    }
+  }
 
 pub Award is Json
 pub Attempt is Json
 pub Progress is Json
 
+pub fn Progress.new() -> Progress { Progress {} }
+
 pub fn Progress.attempt(self, song: Song) -> Attempt { @attempts.get(song) else Attempt {} }
+pub fn Progress.had_help(self, song: Song) -> Bool { @attempt(song).had_help }
+
+spec fn Progress.has_star(self, song: Song) -> Bool { @awards.get(song) == some(:by_ear) }
+
+spec fn differs_only_in(song: Song, before: Progress, after: Progress) -> Bool {
+  before.shows_written == after.shows_written and every other: Song {
+    other == song
+      or (identical(before.attempt(other), after.attempt(other))
+        and before.awards.get(other) == after.awards.get(other))
+  }
+}
+
+// Composing is slow, so here and below the caller passes the song's puzzle.
+pub fn Progress.board(self, song: Song, puzzle: Puzzle) -> Board {
+  Board { puzzle, work: @attempt(song).work }
+}
 
 pub fn Progress.standing(self, song: Song) -> Standing {
+  claim (result == :by_ear) == @has_star(song)
+
   match @awards.get(song) {
     some(:by_ear) => :by_ear
     some(:thawed) => :thawed
@@ -36,22 +77,74 @@ pub fn Progress.standing(self, song: Song) -> Standing {
   }
 }
 
-pub fn Progress.note_help(edit self, song: Song) {
+pub fn Progress.open(edit self, song: Song) { @last_song = song }
+pub fn Progress.show_written(edit self, is_shown: Bool) { @shows_written = is_shown }
+
+// Whether a song's clues may be drawn in writing. Once it has thawed, they have nothing to hide.
+pub fn Progress.reveals_clues(self, song: Song, puzzle: Puzzle) -> Bool {
+  claim if result { @had_help(song) or @board(song, puzzle).is_thawed() }
+  claim if not @shows_written { result == @board(song, puzzle).is_thawed() }
+
+  (@shows_written and @had_help(song)) or @board(song, puzzle).is_thawed()
+}
+
+// Counts the written clues as help for a song that's on the screen, so that they can be revealed.
+pub fn Progress.take_written_clues(edit self, song: Song, puzzle: Puzzle) {
+  claim if @shows_written { @reveals_clues(song, puzzle) }
+  claim if not @shows_written or @board(song, puzzle).is_thawed() { identical(self, old self) }
+  claim differs_only_in(song, old self, self)
+
+  if @shows_written and not @reveals_clues(song, puzzle) { @note_help(song) }
+}
+
+pub fn Progress.take_hint(edit self, song: Song, puzzle: Puzzle) -> Hint? {
+  claim if result is none { identical(self, old self) } else { @had_help(song) }
+  claim differs_only_in(song, old self, self)
+
+  hint = try hints.hint_for(@board(song, puzzle))
+  @note_help(song)
+  hint
+}
+
+fn Progress.note_help(edit self, song: Song) {
+  claim identical(@attempt(song).work, (old self).attempt(song).work)
+
   @attempts.get_or_insert(song, Attempt {}).had_help = true
 }
 
+// Saves a move. A thawed grid is left alone, even by a tab that hasn't heard of the thaw.
 pub fn Progress.record(edit self, song: Song, board: Board) {
-  // No award is ever taken away or lowered.
-  claim every other, award in old @awards {
-    @awards.get(other) == some(award) or @awards.get(other) == some(:by_ear)
+  spec was_thawed = (old self).board(song, board.puzzle).is_thawed()
+  spec thaws = board.is_thawed() and not was_thawed
+  spec is_unaided = not (old self).had_help(song) and not old @shows_written
+  claim if was_thawed {
+    identical(self, old self)
+  } else {
+    identical(@attempt(song).work, board.work)
   }
 
-  had_help = @attempt(song).had_help or @shows_written
+  claim @awards.has(song) == ((old @awards).has(song) or thaws)
+  claim @has_star(song) == ((old self).has_star(song) or (thaws and is_unaided))
+  claim if is_unaided { not @had_help(song) }
+  claim differs_only_in(song, old self, self)
+
+  if @board(song, board.puzzle).is_thawed() { return }
+  had_help = @had_help(song) or @shows_written
   @attempts[song] = Attempt { work: board.work, had_help }
   if board.is_thawed() and @awards.get(song) != some(:by_ear) {
     @awards[song] = if had_help { :thawed } else { :by_ear }
   }
 }
 
-// Begins a fresh attempt, in which earlier help doesn't count.
-pub fn Progress.refreeze(edit self, song: Song) { _ = @attempts.swap_remove(song) }
+// Begins a fresh attempt at a thawed song, in which earlier help doesn't count.
+pub fn Progress.refreeze(edit self, song: Song, puzzle: Puzzle) {
+  claim if (old self).board(song, puzzle).is_thawed() {
+    @attempt(song) == Attempt {}
+  } else {
+    identical(self, old self)
+  }
+
+  claim differs_only_in(song, old self, self)
+
+  if @board(song, puzzle).is_thawed() { _ = @attempts.swap_remove(song) }
+}

@@ -1,7 +1,7 @@
 // Every song on the page, against its sheet. The other page tests mostly use the first song, which
 // is too small to show a slip in a later row or column.
 import test_tabs { BrowserTab, css, open_blank_tab }
-import ./player { Ear, drawn_notes, icicle, is_thawed, last_heard, tune }
+import ./player { Ear, drawn_notes, icicle, is_thawed, last_heard, thaw }
 import ./score { Sound }
 import ./sheets { Sheet, chime, sheet_for }
 import ./songbook { Song, song_count }
@@ -77,10 +77,7 @@ test "in the largest grid, the keys play the clues of whichever icicle is select
 test "in the largest grid, each ear plays its own row or column" {
   set_time_limit(120s)
   (tab, sheet) = open_at(36)
-  for row in 0..sheet.rows() {
-    for column, note in sheet.row_notes(row) { tune(tab, row + 1, column + 1, note.name) }
-  }
-
+  thaw(tab, 36)
   expect is_thawed(tab)
   for row in 0..sheet.rows() {
     tab.click("Hear your row {row + 1}")
