@@ -1,6 +1,10 @@
 // A star takes no hints and no written clues, however they came to be on the screen.
+import json
+import random
 import test_tabs { BrowserTab, css, open_blank_tab, open_tab }
-import ./player { Ear, coach, drawn_notes, look_up, open_song, thaw, tune }
+import ./player { Ear, coach, drawn_notes, is_thawed, look_up, open_song, thaw, tune }
+import ./progress { Progress }
+import ./songbook { Song }
 import ./speaker { Speaker }
 
 with test_tabs, Speaker = Ear {}
@@ -109,4 +113,76 @@ test "a tab that missed the thaw can't spoil the grid" {
   tab.store(:local, "icicle-choir", elsewhere.stored(:local, "icicle-choir"), is_heard: false)
   tune(tab, 1, 1, "do")
   expect drawn_notes(tab) == "mi la mi re sol la"
+}
+
+type Move = switch_clues | other_song | hint | finish | start_over | reload | hide_other_tab
+
+// What a referee knows of the first two songs, from nothing but watching the screens.
+data Referee { saw_help: Set<Int> = Set(), stars: Set<Int> = Set() }
+
+fn song_in(tab: BrowserTab) -> Song {
+  if tab.texts(css("h2")) == ["First Frost"] { 1 } else { 2 }
+}
+
+fn Referee.watch(edit self, tab: BrowserTab) {
+  if is_thawed(tab) { return }
+  is_written = first_chord(tab) != ""
+  expect is_written == tab.is_checked("Written clues")
+  if is_written or tab.count(css(".tone-hint")) > 0 { @saw_help.add(song_in(tab)) }
+}
+
+// Thaws the song, or freezes it again if it has thawed.
+fn Referee.finish(edit self, tab: BrowserTab) {
+  song = song_in(tab)
+  if is_thawed(tab) {
+    tab.click("Freeze it again")
+    _ = @saw_help.swap_remove(song)
+  } else {
+    thaw(tab, song)
+    if not @saw_help.has(song) { @stars.add(song) }
+  }
+}
+
+test "in two tabs, a song wins its star just when no help was on a screen" {
+  set_time_limit(120s)
+  var rng = random.new(each(0..24))
+  (first, second) = (open_tab("/"), open_tab("/"))
+  open_song(second, 2)
+  var referee = Referee {}, hidden: BrowserTab? = none
+  for _ in 0..rng.between(4, 20) {
+    (tab, other) = if rng.chance(0.5) { (second, first) } else { (first, second) }
+    if hidden == some(tab) {
+      tab.show()
+      hidden = none
+      referee.watch(tab)
+    }
+
+    match Move.all[rng.below(Move.all.size)] {
+      :switch_clues => tab.click("Written clues")
+      :other_song => open_song(tab, 3 - song_in(tab))
+      :hint => tab.press("h")
+      :finish => referee.finish(tab)
+      :start_over => if not is_thawed(tab) { tab.click("Start over") }
+      :reload => tab.reload()
+      :hide_other_tab => {
+        other.hide()
+        hidden = other
+      }
+    }
+
+    referee.watch(tab)
+    if hidden is none { referee.watch(other) }
+    saved = json.decode<Progress>(tab.stored(:local, "icicle-choir") else "")
+    for song in 1..=2 { expect saved.had_help(song) == referee.saw_help.has(song) }
+  }
+
+  // With the clues off, finishing both songs shows what the page has held against each.
+  (tab, other) = if hidden == some(first) { (second, first) } else { (first, second) }
+  other.close()
+  if tab.is_checked("Written clues") { tab.click("Written clues") }
+  for song in 1..=2 {
+    open_song(tab, song)
+    if not is_thawed(tab) { referee.finish(tab) }
+    expect look_up(tab, song)[1].ends_with("by ear") == referee.stars.has(song)
+  }
 }
