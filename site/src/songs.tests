@@ -1,7 +1,7 @@
 // Every song on the page, against its sheet. The other page tests mostly use the first song, which
 // is too small to show a slip in a later row or column.
 import test_tabs { BrowserTab, css, open_blank_tab }
-import ./player { Ear, drawn_notes, icicle, is_thawed, last_heard, thaw }
+import ./player { Ear, drawn_notes, icicle, is_thawed, last_heard, thaw, tune }
 import ./score { Sound }
 import ./sheets { Sheet, chime, sheet_for }
 import ./songbook { Song, song_count }
@@ -105,4 +105,19 @@ test "each bell hangs beside its own row, and each bird sits over its own column
     ice = tab.bounding_box(icicle(1, column + 1))
     expect ice.x < bird.x + bird.width / 2.0 < ice.x + ice.width
   }
+}
+
+test "in the largest grid, a wrong last note marks the last bell and the last bird, and no other" {
+  set_time_limit(120s)
+  (tab, sheet) = open_at(36)
+  tune(tab, 6, 4, "re")
+  for row in 0..sheet.rows() {
+    for column, note in sheet.row_notes(row) {
+      if (row, column) != (5, 3) { tune(tab, row + 1, column + 1, note.name) }
+    }
+  }
+
+  expect tab.name_of(css(".bell.unmatched")).starts_with("Ring the chord of row 6,")
+  expect tab.name_of(css(".bird.unmatched")).starts_with("Whistle the steps of column 4,")
+  expect player.coach(tab).starts_with("Not yet: 2 clues")
 }
