@@ -1,20 +1,43 @@
 // Finds the next thing that a player could work out, and puts the reasoning into words.
 import ./board { Board }
-import ./clues { Clues, Spot, has_shape }
+import ./clues { Clues, Spot, has_shape, obeys }
 import ./deduce { Objection, Options }
 import ./scale { Note, Step, names }
 
 // `nudge` says where to look, and `explanation` gives the note away.
 pub data Hint { spot: Spot, nudge: Text, explanation: Text }
 
+// A true hint is about an icicle that isn't right yet, and ends by naming that icicle's note.
+spec fn is_true(hint: Hint, board: Board) -> Bool {
+  board.clues().contains(hint.spot) and {
+    right = board.puzzle.answer[hint.spot.row][hint.spot.column]
+    board.note_at(hint.spot) != some(right) and hint.explanation.ends_with(" {right.name}.")
+  }
+}
+
 // Returns none if the grid is already right.
 pub fn hint_for(board: Board) -> Hint? {
+  claim if result is some(hint) {
+    is_true(hint, board)
+  } else {
+    is_right_so_far(board) and board.is_full()
+  }
+
   spots = board.clues().spots()
   if spots.first_where(spot => is_mistuned(board, spot)) is some(spot) {
     return correction(board, spot)
   }
 
   next_deduction(board)
+}
+
+spec fn is_right_so_far(board: Board) -> Bool {
+  every spot: Spot {
+    if board.clues().contains(spot) {
+      board.note_at(spot) is none
+        or board.note_at(spot) == some(board.puzzle.answer[spot.row][spot.column])
+    }
+  }
 }
 
 fn is_mistuned(board: Board, spot: Spot) -> Bool {
@@ -32,6 +55,9 @@ fn correction(board: Board, spot: Spot) -> Hint {
 
 // Of the silent icicles, this picks one that takes the fewest rounds of reasoning.
 fn next_deduction(board: Board) -> Hint? {
+  proved require is_right_so_far(board)
+  claim if result is some(hint) { is_true(hint, board) } else { board.is_full() }
+
   clues = with_tuned_notes(board)
   silent = clues.spots().filter(spot => not clues.starting_notes.has(spot))
   if silent.is_empty() { return none }
@@ -39,6 +65,8 @@ fn next_deduction(board: Board) -> Hint? {
   var options = deduce.first_options(clues)
   var rounds = List<Options>()
   loop {
+    invariant deduce.allows(options, board.puzzle.answer, clues)
+
     rounds.push(options)
     next = deduce.narrowed(clues, options)
     if silent.first_where(spot => next[spot.row][spot.column].size == 1) is some(spot) {
@@ -56,8 +84,26 @@ fn next_deduction(board: Board) -> Hint? {
 
 // The player's notes are all right by now, so they count as starting notes.
 fn with_tuned_notes(board: Board) -> Clues {
+  proved require is_right_so_far(board)
+  claim obeys(board.puzzle.answer, result)
+  claim result.chords == board.clues().chords and result.contours == board.clues().contours
+  claim every spot: Spot {
+    if result.contains(spot) { result.starting_notes.get(spot) == board.note_at(spot) }
+  }
+
   var clues = copy board.puzzle.clues
-  for spot in board.clues().spots() {
+  spots = board.clues().spots()
+  for at, spot in spots {
+    invariant clues.chords == board.clues().chords and clues.contours == board.clues().contours
+    invariant every other: Spot {
+      clues.starting_notes.get(other)
+        == if spots[..at].has(other) {
+          board.note_at(other)
+        } else {
+          board.clues().starting_notes.get(other)
+        }
+    }
+
     if board.note_at(spot) is some(note) { clues.starting_notes[spot] = note }
   }
 
@@ -68,6 +114,7 @@ fn with_tuned_notes(board: Board) -> Clues {
 fn explain(clues: Clues, rounds: [Options], spot: Spot, answer: Note) -> Text {
   proved require clues.contains(spot)
   proved require every options in rounds { has_shape(options, clues.rows(), clues.columns()) }
+  claim result.ends_with(" {answer.name}.")
 
   chord = clues.chords[spot.row]
   var ruled_out = Map<Text, List<Note>>()

@@ -1,4 +1,6 @@
-import ./songbook { compose, song_count }
+import random
+import ./sheets { sheet_for }
+import ./songbook { Song, compose, song_count }
 
 test "following the hints finishes every song, with no wrong note on the way" {
   var board = Board { puzzle: compose(each(1..=song_count)) }
@@ -10,6 +12,32 @@ test "following the hints finishes every song, with no wrong note on the way" {
   }
 
   expect board.is_thawed() and hint_for(board) is none
+}
+
+// The claims say that a hint is true, but not that the search for one ever succeeds.
+test "there's a hint whichever icicles a player has tuned first" (song: Song, seed: u16) {
+  var rng = random.new(seed), board = Board { puzzle: compose(song) }
+  sheet = sheet_for(song)
+  share = rng.float()
+  for spot in board.clues().spots() {
+    if rng.chance(share) { board.tune(spot, sheet.note(spot.row, spot.column)) }
+  }
+
+  if board.is_full() { return }
+  hint = hint_for(board) else panic("there's no hint for an unfinished grid")
+  Spot { row, column } = hint.spot
+  expect hint.nudge == "You can work out the icicle in row {row + 1}, column {column + 1}."
+  expect hint.explanation.starts_with("Row {row + 1}'s chord is {names(sheet.chord(row))}.")
+
+  // Just the chord's other notes are ruled out, each by a sentence such as "This isn't do or re,
+  // since…".
+  ruled_out = hint.explanation.split_text("This isn't ").list()[1..].flat_map(sentence => {
+    subject = sentence.cut_text(", since").0.cut_text(", which").0
+    subject.replace(",", "").words().list().filter_map(Note.from_name)
+  })
+
+  expect ruled_out.sorted_by(note => note.cents)
+    == sheet.chord(row).filter(note => note != sheet.note(row, column))
 }
 
 // The answer to the first song is mi la, mi re, sol la, and the last la is its starting note.
