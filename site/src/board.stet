@@ -47,7 +47,10 @@ pub fn Board.tune(edit self, spot: Spot, note: Note?) {
   }
 }
 
-pub fn Board.penciled_at(self, place: Place) -> List<Note> { @work.penciled.get(place) else [] }
+// Each note comes once, and in the scale's order, whatever has been saved.
+pub fn Board.penciled_at(self, place: Place) -> List<Note> {
+  chord_of(@work.penciled.get(place) else [])
+}
 
 // Pencils a note in, or rubs it out if it's there.
 pub fn Board.toggle_pencil(edit self, place: Place, note: Note) {

@@ -122,6 +122,23 @@ test "saved text that makes no sense gives a fresh start" {
   expect tab.is_visible("First Frost") and drawn_notes(tab) == "- - - - - la"
 }
 
+// Its marks are off the grid, on a starting note, or the same note twice.
+const stray_work = `{"attempts":[[1,{"work":{`
+  + `"tuned":[[{"row":9,"column":0},"do"],[{"row":2,"column":1},"re"]],`
+  + `"penciled":[[{"icicle":{"row":0,"column":0}},["re","re"]],[{"slate":0},["mi","mi"]],[{"slate":9},["mi"]]],`
+  + `"guessed_steps":[[{"row":0,"column":7},"same"]]}}]]}`
+
+test "saved work that doesn't fit its song does no harm" {
+  tab = open_blank_tab()
+  tab.store(:local, "icicle-choir", stray_work)
+  tab.visit("/")
+  expect drawn_notes(tab) == "- - - - - la" and tab.is_enabled("Hint")
+  expect tab.name_of(player.icicle(1, 1)) == "Row 1, column 1: silent, penciled re"
+  tab.click("Hint")
+  thaw_first_song(tab)
+  expect player.is_thawed(tab)
+}
+
 test "a song can be finished even if nothing can be saved" {
   tab = open_tab("/")
   tab.set_storage_full(true)
