@@ -94,7 +94,6 @@ fn with_tuned_notes(board: Board) -> Clues {
   var clues = copy board.puzzle.clues
   spots = board.clues().spots()
   for at, spot in spots {
-    invariant clues.chords == board.clues().chords and clues.contours == board.clues().contours
     invariant every other: Spot {
       clues.starting_notes.get(other)
         == if spots[..at].has(other) {

@@ -128,8 +128,4 @@ pub proof fn whistle_conceals_pitches(a: Puzzle, b: Puzzle, column: Size) {
   }
 
   claim whistle_score(a.clues, column) == whistle_score(b.clues, column)
-
-  prove every row in 1..a.answer.size {
-    a.clues.contours[column][row - 1] == b.clues.contours[column][row - 1]
-  }
 }

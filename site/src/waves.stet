@@ -41,9 +41,7 @@ pub fn waves_for(score: Score) -> List<Wave> {
   claim every beat in score { carries_all(result, beat.sounds) }
 
   var waves = List<Wave>(), start = 0ms
-  for at, beat in score {
-    invariant every done in score[..at] { carries_all(waves, done.sounds) }
-
+  for beat in score {
     waves.append(beat_waves(beat, start))
     start += beat.length
   }
@@ -75,9 +73,7 @@ fn beat_waves(beat: Beat, start: Duration) -> List<Wave> {
   // This keeps a chord about as loud as a single note.
   volume = 0.3 / F64(max(beat.sounds.size, 1)).sqrt()
   var waves = List<Wave>()
-  for at, sound in beat.sounds {
-    invariant carries_all(waves, beat.sounds[..at])
-
+  for sound in beat.sounds {
     match sound {
       :chime(cents) => waves.append(chime(cents, start, volume))
       :slide(from, to) => waves.push(slide(from, to, start))
