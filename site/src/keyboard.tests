@@ -40,6 +40,28 @@ test "keys reach the slates and the steps, unless written clues cover them" {
   expect tab.texts(css(".tag b")) == ["re", "mi", "lower"]
 }
 
+test "keys choose each mode, and another song begins in Tune" {
+  tab = open_tab("/")
+  for (key, mode) in [("p", "Pencil"), ("t", "Tune"), ("l", "Listen")] {
+    tab.press(key)
+    expect tab.texts(css(".modes [aria-pressed=true]")) == [mode]
+  }
+
+  player.open_song(tab, 2)
+  expect tab.texts(css(".modes [aria-pressed=true]")) == ["Tune"]
+}
+
+test "keys clear just the selected icicle, and undo and redo that" {
+  tab = open_tab("/")
+  press_all(tab, "1 right 2")
+  tab.press(each("backspace", "delete"))
+  expect drawn_notes(tab) == "do - - - - la"
+  tab.press("ctrl+z")
+  expect drawn_notes(tab) == "do re - - - la"
+  tab.press("ctrl+shift+z")
+  expect drawn_notes(tab) == "do - - - - la"
+}
+
 test "a note's key counts once however long it's held" {
   tab = open_tab("/")
   tab.press("p")

@@ -46,6 +46,11 @@ test "every song shows just its starting notes, until its clues are written besi
   expect tab.texts(css("hgroup h2")) == [sheet.title] and drawn_notes(tab) == starts.join(" ")
   expect tab.count(css(".tag b")) == 0
 
+  // Nor does a screen reader or a tooltip give a clue away.
+  tags = sheet.rows() + (sheet.rows() - 1) * sheet.columns()
+  expect tab.count(css(".tag[aria-label$=': blank']")) == tags
+  expect tab.count(css(".grid [title], .grid [data-tip]:not(.echo)")) == 0
+
   tab.click("Written clues")
   for row in 0..sheet.rows() {
     expect tab.texts(css("#slate-{row} b")) == sheet.chord(row).map(note => "{note.name}")

@@ -69,6 +69,17 @@ test "clues that are on when a song is frozen again count against the fresh atte
   expect look_up(tab, 1)[1] == "1. First Frost, thawed"
 }
 
+test "the songbook draws a star beside the songs that have one, and no others" {
+  tab = open_blank_tab()
+  tab.store(:local, "icicle-choir", `{"awards":[[2,"by_ear"],[3,"thawed"],[36,"by_ear"]]}`)
+  tab.visit("/")
+  tune(tab, 1, 1, "do")
+  tab.click("Songbook")
+
+  // The star's outline begins at its top point.
+  expect tab.texts(css("li:has(path[d^='M11.525 2.295']) small")) == ["2", "36"]
+}
+
 // The first release could save this, and so can a tab whose write crosses this one's.
 const clues_on_with_no_help = `{"last_song":2,"shows_written":true}`
 

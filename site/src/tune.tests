@@ -1,4 +1,5 @@
 import ./score { Sound }
+import ./sheets { sheet_for }
 import ./songbook { compose, song_count }
 
 test "a duet's tune is its rows, then its columns, and then a chord of do" {
@@ -34,6 +35,26 @@ test "every tune is short, and has each icicle sing its own note at its own pitc
     own = chime_of(puzzle.answer[spot.row][spot.column])
     expect beats.any(beat => beat.singers == [:icicle(spot)] and beat.sounds[0] == own)
   }
+}
+
+test "every tune sings its rows from the top down, and then its columns an octave higher" {
+  song = each(1..=song_count)
+  sheet = sheet_for(song)
+  var rows = List<Spot>(), drips = List<Spot>()
+  for beat in thaw_score(compose(song)) {
+    [:icicle(spot)] = beat.singers else continue
+    own = sheet.note(spot.row, spot.column).cents
+    if beat.sounds == [:chime(own + 1200)] {
+      drips.push(spot)
+    } else {
+      expect beat.sounds[0] == :chime(own) and drips.is_empty()
+      if not rows.has(spot) { rows.push(spot) }
+    }
+  }
+
+  (height, width) = (sheet.rows(), sheet.columns())
+  expect rows == List.filled_by(height * width, i => Spot { row: i / width, column: i % width })
+  expect drips == List.filled_by(height * width, i => Spot { row: i % height, column: i / height })
 }
 
 test "every bar is six eighths long" {
