@@ -77,8 +77,17 @@ pub fn Progress.standing(self, song: Song) -> Standing {
   }
 }
 
-pub fn Progress.open(edit self, song: Song) { @last_song = song }
-pub fn Progress.show_written(edit self, is_shown: Bool) { @shows_written = is_shown }
+pub fn Progress.open(edit self, song: Song) {
+  claim identical(self, Progress { ..old self, last_song: song })
+
+  @last_song = song
+}
+
+pub fn Progress.show_written(edit self, is_shown: Bool) {
+  claim identical(self, Progress { ..old self, shows_written: is_shown })
+
+  @shows_written = is_shown
+}
 
 // Whether a song's clues may be drawn in writing. Once it has thawed, they have nothing to hide.
 pub fn Progress.reveals_clues(self, song: Song, puzzle: Puzzle) -> Bool {
