@@ -53,13 +53,13 @@ test "keys choose each mode, and another song begins in Tune" {
 
 test "keys clear just the selected icicle, and undo and redo that" {
   tab = open_tab("/")
-  press_all(tab, "1 right 2")
+  press_all(tab, "1 right 2 left")
   tab.press(each("backspace", "delete"))
-  expect drawn_notes(tab) == "do - - - - la"
+  expect drawn_notes(tab) == "- re - - - la"
   tab.press("ctrl+z")
   expect drawn_notes(tab) == "do re - - - la"
   tab.press("ctrl+shift+z")
-  expect drawn_notes(tab) == "do - - - - la"
+  expect drawn_notes(tab) == "- re - - - la"
 }
 
 test "a note's key counts once however long it's held" {
