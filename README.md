@@ -5,10 +5,11 @@ re, mi, sol and la), and it thaws into a tune. The page synthesizes all of its o
 
 It's written in Stet, whose web pages are experimental. It has only been tried in Chromium.
 
-    stet run --watch    # serves it at http://127.0.0.1:8080
-    stet test           # checks the code and runs its tests, some of them in Chromium
-    stet prove          # proves its claims
-    stet release        # writes the site to site/dist
+    stet run --watch       # serves it at http://127.0.0.1:8080
+    stet test              # checks the code and runs its tests, some of them in Chromium
+    stet test --scripts    # also records and measures its sound, with Python 3 and Chromium
+    stet prove             # proves its claims
+    stet release           # writes the site to site/dist
 
 ## How to play
 
@@ -24,31 +25,76 @@ browser. "How to play" lists the keys.
 
 ## The rules that it keeps
 
-Proved, for any grid:
+### Proved
+
+For any grid:
 
 - **A puzzle has exactly one answer.** In it, every row uses just the notes of its chord, once each,
   every column follows its whistle, and the starting notes are in place. No other grid does all that.
-- **A chord conceals its order.** Its score is a single beat of the row's notes, and is the same
-  however the row is arranged.
-- **A whistle never leaks a pitch.** Columns that rise and fall alike have the same score. Each
-  slide goes the way that its step does, and starts and ends at least a semitone from every note of
-  the scale, in any octave.
+- **A chord is true, and conceals its order.** Its score is a single beat of the notes in its own
+  row of the answer, once each, and is the same however the row is arranged.
+- **A whistle is true, and never leaks a pitch.** Its slides rise and fall as its own column does.
+  Columns that rise and fall alike have the same score. Each slide starts and ends at least a
+  semitone from every note of the scale, in any octave.
+- **Asking for a row's chord or a column's whistle performs the score made for that row or column.**
+- **Each sound in a score becomes a sine wave** that starts and ends on that sound's pitches, and
+  all of a beat's waves start together.
+- **An ear's score has just the notes that are on the board** in its row or column.
 - **The board counts as thawed exactly when it's full and obeys the clues.**
-- **The board keeps each starting note,** whatever is pressed or has been saved. Tuning one
-  icicle changes no other, and penciling a note changes none.
-- **Recording a move never takes away a song's award, or lowers it.**
+- **A full grid's marked clues are exactly those that it breaks,** so a wrong one always has a mark.
+  No clue is marked sooner.
+- **The board keeps each starting note,** whatever is pressed or has been saved. Tuning or clearing
+  one icicle changes no other, and penciling a note or guessing a step changes none.
+- **A hint that's given is true.** It's about an icicle that isn't right yet, and its explanation
+  ends by naming that icicle's note.
 
-Only tested:
+For any saved progress:
 
-- Each of the 36 songs can be composed, needs every one of its starting notes, and can be finished
-  by following the hints, with no guessing. A separate solver that tries everything agrees.
-- A full grid that's wrong always has a clue marked.
-- Each tune lasts under 15 seconds, and has every icicle sing its own note.
-- The page draws the board, and sends each button's score to the speaker. Page tests also cover the
-  wording of hints, saving, two tabs, Undo, the keys, the stars and the fit on phones.
+- **A star takes no hints and no written clues.** The page can't get a hint without its being
+  recorded as help, and a frozen song's clues aren't released for drawing until they're recorded as
+  help. No attempt with help on record wins a star, and only freezing a thawed song again clears
+  that record.
+- **A thaw with no help on record and Written clues off always wins the star.** Help that's taken in
+  one song is recorded against no other.
+- **No award is ever taken away or lowered,** and recording a move never changes a thawed grid.
 
-The synthesizer is only tested for its tuning formula and for not breaking the page. Its output was
-rendered and measured once by hand, for pitch and clipping, but nobody has listened to it yet.
+### Where the proofs stop
+
+- **At the screen.** No claim says what a view draws, or which number a button passes. So it's only
+  tested that a bell asks for its own row of the open song, and that the tags show no clue before
+  it's released.
+- **At the speaker.** It's only tested that a performed score reaches the synthesizer, that cents
+  become the right frequencies, that beats start on time, and that nothing else is heard.
+- **At the saved progress.** The star's claims cover every method of `Progress`, including any
+  that's added later. That the page passes them the open song and its puzzle, and keeps what they
+  change, is only tested. Help that the browser fails to save is forgotten at a reload, and anyone
+  can edit their own storage.
+- **At searching.** Claims are about calls that return. That composing a song or looking for a hint
+  ever succeeds is only tested. The reasons in a hint's explanation are only tested too.
+- The claims about what the page calls rest on Stet's experimental model of a page.
+
+### Only tested
+
+- All 36 songs are the ones that were first published, with the same titles, answers and starting
+  notes (sheets.tests), and a save in the first release's format still loads.
+- Each song needs every one of its starting notes, and can be finished by following the hints, with
+  no guessing. A separate solver that tries everything agrees.
+- On the page, every bell, bird and written clue of every song matches its sheet (songs.tests).
+- In two tabs, a song wins its star just when no help was on a screen (stars.tests).
+- Each tune lasts under 15 seconds, and sings the rows and then the columns, each note in its place.
+- Page tests also cover the wording of hints, saving, Undo, the keys and the fit on phones.
+- **What's really heard.** test/listen.py records the built page through Chromium's Web Audio. It
+  checks that the five notes and a song's chords are within 5 cents, that a chord's notes come
+  together, that slides go the right way, that a clue cuts off the last, and that the longest tune
+  and a flurry of notes don't clip. It's the only check on the sound that synth.stet makes, and
+  `stet test` leaves it out unless it's given `--scripts`.
+
+### Checked as it runs
+
+- Saved text that can't be read, or that names a song that isn't there, gives a fresh start.
+- A clue's row or column has to be in the grid, and a tune has to have 2 to 4 columns.
+
+Nothing checks that it sounds pleasant, and nobody has listened to it yet.
 
 ## Choices that the brief left open
 
@@ -60,16 +106,19 @@ rendered and measured once by hand, for pitch and clipping, but nobody has liste
   marked at once.
 - A song earns a star if it's thawed with no hints and no written clues. "Start over" doesn't forget
   help that was taken, but "Freeze it again" does. A thawed grid can't be changed until then.
+- Written clues is one switch for every song and tab. While it's on, it costs the star of any frozen
+  song that's on the screen, even one that's only opened in passing, or that has just been frozen
+  again. A tab that's out of sight costs nothing until it's looked at.
 - Undo goes back no further than the last reload, change of song or change from another tab.
 
 ## The code
 
-Everything is in site/src.
+The page is in site/src, and the script that listens to it is in test.
 
 | Part | Files |
 |-|-|
 | The rules | scale, clues, deduce, puzzle, songbook, board, hints, progress |
-| The music, as plain data | score, rehearsal, tune |
+| The music, as plain data | score, rehearsal, tune, waves |
 | The sound | speaker (a port, which tests listen at), synth, playback |
 | The state | game, keyboard |
 | The views | app, grid, icicle, callers, tags, controls, coach, contents, help, scenery |
