@@ -95,6 +95,26 @@ test "two tabs share their work, and neither can undo the other's" {
   expect drawn_notes(second) == "do re mi - - la"
 }
 
+test "a tab that missed a save catches up at its next move, and erases nothing" {
+  elsewhere = open_tab("/", browser: "elsewhere")
+  almost_thaw_first_song(elsewhere)
+  elsewhere.click(css("#step-2-0"))
+
+  // This leaves something to clear, to undo and to redo.
+  tab = open_tab("/")
+  for name in ["do", "re"] { player.press_note(tab, name) }
+  tab.click("Undo")
+
+  tab.store(:local, "icicle-choir", elsewhere.stored(:local, "icicle-choir"), is_heard: false)
+  tab.click(each("sol", css("#step-1-0"), "Clear", "Start over", "Undo", "Redo"))
+  expect drawn_notes(tab) == "mi la mi re - la"
+  expect tab.texts(css(".step")) == ["?", "?", "higher", "?"]
+  expect tab.is_disabled("Undo") and tab.is_disabled("Redo")
+
+  player.tune(tab, 3, 1, "sol")
+  expect player.is_thawed(tab)
+}
+
 // The first release saved this, so every later one has to read it.
 const first_release_save = `{"last_song":23,"shows_written":false,"attempts":[`
   + `[2,{"work":{"tuned":[],"penciled":[],"guessed_steps":[]},"had_help":true}],`
