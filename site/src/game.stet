@@ -92,8 +92,8 @@ fn change(make_change: fn(edit Board)) {
 
 fn save(work: Work) {
   if work.tuned != @board.work.tuned { @hint = none }
-  (number, changed) = (@song, Board { puzzle: @puzzle, work })
-  @saved.change(it => it.record(number, changed))
+  (number, seen, changed) = (@song, @board.work, Board { puzzle: @puzzle, work })
+  @saved.change(it => it.record(number, seen, changed))
   if @is_thawed { play_tune() }
 }
 

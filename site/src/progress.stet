@@ -121,15 +121,17 @@ fn Progress.note_help(edit self, song: Song) {
   @attempts.get_or_insert(song, Attempt {}).had_help = true
 }
 
-// Saves a move. A thawed grid is left alone, even by a tab that hasn't heard of the thaw.
-pub fn Progress.record(edit self, song: Song, board: Board) {
+// Saves a move that turned the work that a tab had `seen` into `board`. A thawed grid is left
+// alone, and so is work that the tab hasn't heard of, which the move would erase.
+pub fn Progress.record(edit self, song: Song, seen: Work, board: Board) {
   spec was_thawed = (old self).board(song, board.puzzle).is_thawed()
-  spec thaws = board.is_thawed() and not was_thawed
+  spec is_saved = (old self).attempt(song).work == seen and not was_thawed
+  spec thaws = is_saved and board.is_thawed()
   spec is_unaided = not (old self).had_help(song) and not old @shows_written
-  claim if was_thawed {
-    identical(self, old self)
-  } else {
+  claim if is_saved {
     identical(@attempt(song).work, board.work)
+  } else {
+    identical(self, old self)
   }
 
   claim @awards.has(song) == ((old @awards).has(song) or thaws)
