@@ -57,6 +57,8 @@ For any saved progress:
 - **A thaw with no help on record and Written clues off always wins the star.** Help that's taken in
   one song is recorded against no other.
 - **No award is ever taken away or lowered,** and recording a move never changes a thawed grid.
+- **A move is never saved over work that its tab hasn't seen.** A tab that has missed a save drops
+  that one move, and shows the newer work.
 
 ### Where the proofs stop
 

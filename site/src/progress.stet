@@ -139,7 +139,7 @@ pub fn Progress.record(edit self, song: Song, seen: Work, board: Board) {
   claim if is_unaided { not @had_help(song) }
   claim differs_only_in(song, old self, self)
 
-  if @board(song, board.puzzle).is_thawed() { return }
+  if @attempt(song).work != seen or @board(song, board.puzzle).is_thawed() { return }
   had_help = @had_help(song) or @shows_written
   @attempts[song] = Attempt { work: board.work, had_help }
   if board.is_thawed() and @awards.get(song) != some(:by_ear) {
