@@ -48,6 +48,14 @@ test "a hint first points and then explains, and leaves the tuning to the player
   expect coach(tab).starts_with("You can work out the icicle in row 1, column 2.")
 }
 
+test "a hint's answer says which icicle it's for, since the player may have chosen another" {
+  tab = open_tab("/")
+  tab.click("Hint")
+  tab.click("Hint")
+  tab.click(icicle(1, 2))
+  expect coach(tab).ends_with("So row 1, column 1 is mi.")
+}
+
 test "a hint goes when it may no longer be true" {
   tab = open_tab("/")
   tune(tab, 2, 2, "mi")
