@@ -7,11 +7,15 @@ import ./scale { Note, Step, names }
 // `nudge` says where to look, and `explanation` gives the note away.
 pub data Hint { spot: Spot, nudge: Text, explanation: Text }
 
-// A true hint is about an icicle that isn't right yet, and ends by naming that icicle's note.
+// A true hint is about an icicle that isn't right yet. Each part says which, since the player may
+// choose another while it's showing, and the explanation ends by naming that icicle's note.
 spec fn is_true(hint: Hint, board: Board) -> Bool {
   board.clues().contains(hint.spot) and {
     right = board.puzzle.answer[hint.spot.row][hint.spot.column]
-    board.note_at(hint.spot) != some(right) and hint.explanation.ends_with(" {right.name}.")
+    board.note_at(hint.spot) != some(right)
+      and hint.nudge.contains(hint.spot.words())
+      and hint.explanation.contains(hint.spot.words())
+      and hint.explanation.ends_with(" {right.name}.")
   }
 }
 
@@ -113,7 +117,7 @@ fn with_tuned_notes(board: Board) -> Clues {
 fn explain(clues: Clues, rounds: [Options], spot: Spot, answer: Note) -> Text {
   proved require clues.contains(spot)
   proved require every options in rounds { has_shape(options, clues.rows(), clues.columns()) }
-  claim result.ends_with(" {answer.name}.")
+  claim result.contains(spot.words()) and result.ends_with(" {answer.name}.")
 
   chord = clues.chords[spot.row]
   var ruled_out = Map<Text, List<Note>>()
