@@ -45,8 +45,8 @@ For any grid:
   No clue is marked sooner.
 - **The board keeps each starting note,** whatever is pressed or has been saved. Tuning or clearing
   one icicle changes no other, and penciling a note or guessing a step changes none.
-- **A hint that's given is true.** It's about an icicle that isn't right yet, and its explanation
-  ends by naming that icicle's note.
+- **A hint gives the right note for the right icicle.** It's about one that isn't right yet. Both
+  of its parts name that icicle, and its explanation ends with that icicle's note.
 
 For any saved progress:
 

@@ -38,10 +38,10 @@ test "a hint first points and then explains, and leaves the tuning to the player
   expect coach(tab)
     == "You can work out the icicle in row 1, column 1. Press Hint again for the answer."
   tab.click("Hint")
-  expect coach(tab).ends_with("So it's mi.") and drawn_notes(tab) == "- - - - - la"
+  expect coach(tab).ends_with("So row 1, column 1 is mi.") and drawn_notes(tab) == "- - - - - la"
 
   tab.click(css("#step-1-0"))
-  expect coach(tab).ends_with("So it's mi.")
+  expect coach(tab).ends_with("So row 1, column 1 is mi.")
   tab.click("mi")
   expect drawn_notes(tab) == "mi - - - - la" and coach(tab).starts_with("Ring a bell")
   tab.click("Hint")

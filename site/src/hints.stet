@@ -132,7 +132,7 @@ fn explain(clues: Clues, rounds: [Options], spot: Spot, answer: Note) -> Text {
     words += " This isn't {names(notes, last_joiner: "or")}, {reason}."
   }
 
-  "{words} So it's {answer.name}."
+  "{words} So {spot.words()} is {answer.name}."
 }
 
 // A later round's reason could rest on this very note having been crossed out.

@@ -7,7 +7,8 @@ test "following the hints finishes every song, with no wrong note on the way" {
   while not board.is_full() {
     hint = hint_for(board) else panic("there's no hint for an unfinished grid")
     right = board.puzzle.answer[hint.spot.row][hint.spot.column]
-    expect board.note_at(hint.spot) is none and hint.explanation.ends_with("So it's {right.name}.")
+    expect board.note_at(hint.spot) is none
+    expect hint.explanation.ends_with("So {hint.spot.words()} is {right.name}.")
     board.tune(hint.spot, right)
   }
 
@@ -44,14 +45,15 @@ test "there's a hint whichever icicles a player has tuned first" (song: Song, se
 test "a hint explains itself by the clues" {
   var board = Board { puzzle: compose(1) }
   expect hint_for(board)?.explanation == some(
-    "Row 1's chord is mi and la. This isn't la, since it's the same as the icicle below, which is re or mi. So it's mi."
+    "Row 1's chord is mi and la. This isn't la, since it's the same as the icicle below, which is re or mi. So row 1, column 1 is mi."
   )
   board.tune(Spot { row: 0, column: 0 }, :mi)
-  expect hint_for(board)?.explanation
-    == some("Row 1's chord is mi and la. This isn't mi, which the row sings elsewhere. So it's la.")
+  expect hint_for(board)?.explanation == some(
+    "Row 1's chord is mi and la. This isn't mi, which the row sings elsewhere. So row 1, column 2 is la."
+  )
   board.tune(Spot { row: 0, column: 1 }, :la)
   expect hint_for(board)?.explanation == some(
-    "Row 2's chord is re and mi. This isn't re, since it's the same as the icicle above, which is mi. So it's mi."
+    "Row 2's chord is re and mi. This isn't re, since it's the same as the icicle above, which is mi. So row 2, column 1 is mi."
   )
 }
 
