@@ -74,6 +74,19 @@ test "a hint scrolls its icicle out from behind the desk" {
   expect box.y >= 0.0 and box.y + box.height <= tab.bounding_box(css(".desk")).y
 }
 
+test "a hint's answer scrolls back to its icicle, after a trip up to the birds" {
+  tab = open_tab("/")
+  tab.resize(360, 500)
+  player.open_song(tab, 21)
+  tab.press("h")
+  tab.scroll_by(css(".desk"), 0.0, -1000.0)
+  tab.click("Whistle the steps of column 1")
+  tab.press("h")
+  wait(1s)
+  box = tab.bounding_box(css(".icicle[aria-current]"))
+  expect box.y >= 0.0 and box.y + box.height <= tab.bounding_box(css(".desk")).y
+}
+
 test "a lower note is a longer icicle, and is penciled on a lower rung" {
   tab = open_tab("/")
   tune(tab, 1, 1, "do")
