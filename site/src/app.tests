@@ -1,4 +1,5 @@
 // The answer to the first song is mi la, mi re, sol la, and the last la is its starting note.
+import random
 import test_tabs { css, open_tab, wait }
 import ./player { Ear, drawn_notes, icicle, last_heard, tune }
 import ./speaker { Speaker }
@@ -85,6 +86,30 @@ test "a hint's answer scrolls back to its icicle, after a trip up to the birds" 
   wait(1s)
   box = tab.bounding_box(css(".icicle[aria-current]"))
   expect box.y >= 0.0 and box.y + box.height <= tab.bounding_box(css(".desk")).y
+}
+
+// This song has the longest explanations, which make the desk tallest.
+test "every press of Hint shows its whole icicle, wherever the page was scrolled to" {
+  set_time_limit(120s)
+  tab = open_tab("/")
+  (width, height) = each((320, 568), (740, 360))
+  tab.resize(width, height)
+  tab.set_frame_rate(4)
+  player.open_song(tab, 34)
+  var rng = random.new(width)
+  while not player.is_thawed(tab) {
+    for _ in 0..rng.between(2, 3) {
+      tab.scroll_by(css("#coach"), 0.0, F64(rng.between(-600, 600)))
+      if rng.chance(0.5) { tab.press("h") } else { tab.click("Hint") }
+      box = tab.bounding_box(css(".icicle[aria-current]"))
+
+      // A page scrolls by whole pixels.
+      expect box.y > -1.0 and box.y + box.height < F64(height + 1)
+      expect not box.overlaps(tab.bounding_box(css(".desk")))
+    }
+
+    player.press_note(tab, player.coach(tab).cut_last(' ').1?.replace(".", "") else "")
+  }
 }
 
 test "a lower note is a longer icicle, and is penciled on a lower rung" {
