@@ -63,7 +63,7 @@ button {
   }
 }
 
-/* An icicle that the arrow keys reach has to scroll clear of the desk. */
+/* An icicle that a hint or an arrow key reaches has to scroll clear of the desk, at its tallest. */
 @media (max-width: 60rem) and (orientation: portrait) {
-  html { scroll-padding-bottom: 15rem; }
+  html { scroll-padding-bottom: 19rem; }
 }

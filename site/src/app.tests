@@ -88,7 +88,7 @@ test "a hint's answer scrolls back to its icicle, after a trip up to the birds" 
   expect box.y >= 0.0 and box.y + box.height <= tab.bounding_box(css(".desk")).y
 }
 
-// This song has the longest explanations, which make the desk tallest.
+// This song has some of the longest explanations, which make the desk taller.
 test "every press of Hint shows its whole icicle, wherever the page was scrolled to" {
   set_time_limit(120s)
   tab = open_tab("/")

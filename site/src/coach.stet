@@ -12,7 +12,7 @@ type Tone = calm | hint | trouble | joy
 fn advice() -> (Tone, Text) {
   if game.is_thawed { return (:joy, congratulation()) }
   if game.hint is some(hint) {
-    if game.is_hint_explained { return (:hint, hint.explanation) }
+    if game.hint_presses > 1 { return (:hint, hint.explanation) }
     return (:hint, "{hint.nudge} Press Hint again for the answer.")
   }
 

@@ -29,7 +29,8 @@ pub var mode = Mode.tune
 // This is none until the player picks a place in this song.
 var chosen: Place? = none
 pub var hint: Hint? = none
-pub var is_hint_explained = false
+// How many times the player has asked for the hint that's showing.
+pub var hint_presses = 0
 var history = undo.History<Work>.new()
 
 live puzzle = songbook.compose(@song)
@@ -120,7 +121,7 @@ pub fn refreeze() {
 pub fn ask_for_hint() {
   (number, current) = (@song, @puzzle)
   found = @saved.change(it => it.take_hint(number, current)) else return
-  @is_hint_explained = @hint is not none
+  @hint_presses = if @hint is none { 1 } else { @hint_presses + 1 }
   @chosen = :icicle(found.spot)
   @mode = :tune
   @hint = found

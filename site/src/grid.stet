@@ -9,9 +9,9 @@ import ./scale { Note }
 import ./tags { Slate, StepTag }
 
 pub view Grid() {
-  // A hint may choose an icicle that's off the screen.
+  // A hint may choose an icicle that's off the screen, or the player may scroll away between presses.
   task follow_hint {
-    restart on game.hint
+    restart on game.hint, game.hint_presses
 
     if game.hint is some(hint) {
       Window.scroll_into_view("icicle-{hint.spot.row}-{hint.spot.column}")
