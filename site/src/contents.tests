@@ -20,6 +20,15 @@ test "each song keeps its own work, and the last one is open after a reload" {
   expect drawn_notes(tab) == "- re - - - la"
 }
 
+test "a song whose only pencil note has been rubbed out is not begun" {
+  tab = open_tab("/")
+  tab.click("Pencil")
+  player.press_note(tab, "re")
+  expect look_up(tab, 1)[1] == "1. First Frost, begun"
+  player.press_note(tab, "re")
+  expect look_up(tab, 1)[1] == "1. First Frost, not begun"
+}
+
 test "going to a smaller song leaves nothing selected or sounding from the larger" {
   tab = open_tab("/")
   open_song(tab, 31)
