@@ -19,6 +19,12 @@ pub data Work {
 
 pub Work is Json
 
+pub spec fn has_a_mark(work: Work) -> Bool {
+  (any spot: Spot { work.tuned.has(spot) or work.guessed_steps.has(spot) }) or any place: Place {
+    any note: Note { (work.penciled.get(place) else []).has(note) }
+  }
+}
+
 pub data Board { puzzle: Puzzle, work: Work = Work {} }
 
 pub fn Board.clues(self) -> read Clues { @puzzle.clues }

@@ -29,6 +29,7 @@ pub var mode = Mode.tune
 // This is none until the player picks a place in this song.
 var chosen: Place? = none
 pub var hint: Hint? = none
+
 // How many times the player has asked for the hint that's showing.
 pub var hint_presses = 0
 var history = undo.History<Work>.new()

@@ -9,7 +9,8 @@ import ./scale { Note }
 import ./tags { Slate, StepTag }
 
 pub view Grid() {
-  // A hint may choose an icicle that's off the screen, or the player may scroll away between presses.
+  // A hint may choose an icicle that's off the screen, or the player may scroll away between
+  // presses.
   task follow_hint {
     restart on game.hint, game.hint_presses
 

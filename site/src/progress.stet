@@ -1,6 +1,6 @@
 // All that's kept between visits.
 import json { Json }
-import ./board { Board, Work }
+import ./board { Board, Work, has_a_mark }
 import ./hints { Hint }
 import ./puzzle { Puzzle }
 import ./songbook { Song }
@@ -69,6 +69,8 @@ pub fn Progress.board(self, song: Song, puzzle: Puzzle) -> Board {
 
 pub fn Progress.standing(self, song: Song) -> Standing {
   claim (result == :by_ear) == @has_star(song)
+  claim (result == :thawed) == (@awards.get(song) == some(:thawed))
+  claim (result == :begun) == (not @awards.has(song) and has_a_mark(@attempt(song).work))
 
   match @awards.get(song) {
     some(:by_ear) => :by_ear
