@@ -59,6 +59,7 @@ For any saved progress:
 - **No award is ever taken away or lowered,** and recording a move never changes a thawed grid.
 - **A move is never saved over work that its tab hasn't seen.** A tab that has missed a save drops
   that one move, and shows the newer work.
+- **A song that has never thawed counts as begun just when it has a note, a pencil note or a guess.**
 
 ### Where the proofs stop
 

@@ -25,6 +25,13 @@ pub spec fn has_a_mark(work: Work) -> Bool {
   }
 }
 
+// A place keeps an empty list once its last penciled note has been rubbed out.
+pub fn Work.is_blank(self) -> Bool {
+  claim result == not has_a_mark(self)
+
+  @tuned.is_empty() and @guessed_steps.is_empty() and @penciled.all((_, notes) => notes.is_empty())
+}
+
 pub data Board { puzzle: Puzzle, work: Work = Work {} }
 
 pub fn Board.clues(self) -> read Clues { @puzzle.clues }

@@ -109,7 +109,9 @@ pub fn redo_move() {
   if @can_redo and @history.redo(edit work) { save(work) }
 }
 
-pub fn start_over() { change(it => it.work = Work {}) }
+pub fn start_over() {
+  if not @board.work.is_blank() { change(it => it.work = Work {}) }
+}
 
 pub fn refreeze() {
   (number, current) = (@song, @puzzle)

@@ -86,6 +86,15 @@ test "Undo and Redo go through the moves that changed something, including Start
   expect drawn_notes(tab) == "do re - - - la"
 }
 
+test "Start over is no move if the only pencil note has been rubbed out" {
+  tab = open_tab("/")
+  tab.click("Pencil")
+  for _ in 0..2 { player.press_note(tab, "re") }
+  tab.click("Start over")
+  tab.click("Undo")
+  expect tab.name_of(player.icicle(1, 1)) == "Row 1, column 1: silent, penciled re"
+}
+
 test "two tabs share their work, and neither can undo the other's" {
   (first, second) = (open_tab("/"), open_tab("/"))
   player.tune(first, 1, 1, "do")

@@ -75,7 +75,7 @@ pub fn Progress.standing(self, song: Song) -> Standing {
   match @awards.get(song) {
     some(:by_ear) => :by_ear
     some(:thawed) => :thawed
-    none => if @attempt(song).work == Work {} { :frozen } else { :begun }
+    none => if @attempt(song).work.is_blank() { :frozen } else { :begun }
   }
 }
 
