@@ -43,8 +43,9 @@ For any grid:
 - **The board counts as thawed exactly when it's full and obeys the clues.**
 - **A full grid's marked clues are exactly those that it breaks,** so a wrong one always has a mark.
   No clue is marked sooner.
-- **The board keeps each starting note,** whatever is pressed or has been saved. Tuning or clearing
-  one icicle changes no other, and penciling a note or guessing a step changes none.
+- **The board keeps each starting note,** whatever is pressed or has been saved.
+- **Tuning, penciling, guessing and clearing lose nothing else.** Each leaves every note, pencil note
+  and guess in any other place as it was.
 - **A hint gives the right note for the right icicle.** It's about one that isn't right yet. Both
   of its parts name that icicle, and its explanation ends with that icicle's note.
 
@@ -57,6 +58,7 @@ For any saved progress:
 - **A thaw with no help on record and Written clues off always wins the star.** Help that's taken in
   one song is recorded against no other.
 - **No award is ever taken away or lowered,** and recording a move never changes a thawed grid.
+- **Only a move or "Freeze it again" changes a song's work.** Help and changing song never do.
 - **A move is never saved over work that its tab hasn't seen.** A tab that has missed a save drops
   that one move, and shows the newer work.
 - **A song that has never thawed counts as begun just when it has a note, a pencil note or a guess.**

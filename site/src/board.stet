@@ -45,8 +45,15 @@ pub fn Board.note_at(self, spot: Spot) -> Note? {
   @puzzle.clues.starting_notes.get(spot) else @work.tuned.get(spot)
 }
 
+spec fn keeps_pencil_elsewhere(place: Place, before: Work, after: Work) -> Bool {
+  every other: Place {
+    other == place or after.penciled.get(other) == before.penciled.get(other)
+  }
+}
+
 // Gives an icicle a note, or silences it.
 pub fn Board.tune(edit self, spot: Spot, note: Note?) {
+  claim identical(@work, Work { ..old @work, tuned: @work.tuned })
   claim if not @is_starting_note(spot) { @note_at(spot) == note }
   claim if @is_starting_note(spot) { identical(self, old self) }
   claim every other: Spot {
@@ -68,6 +75,11 @@ pub fn Board.penciled_at(self, place: Place) -> List<Note> {
 // Pencils a note in, or rubs it out if it's there.
 pub fn Board.toggle_pencil(edit self, place: Place, note: Note) {
   claim every spot: Spot { @note_at(spot) == (old self).note_at(spot) }
+  claim identical(@work, Work { ..old @work, penciled: @work.penciled })
+  claim keeps_pencil_elsewhere(place, old @work, @work)
+  claim every other: Note {
+    other == note or @penciled_at(place).has(other) == (old self).penciled_at(place).has(other)
+  }
 
   if place is :icicle(spot) and @is_starting_note(spot) { return }
   notes = @penciled_at(place)
@@ -82,6 +94,10 @@ pub fn Board.guessed_step(self, spot: Spot) -> Step? { @work.guessed_steps.get(s
 
 pub fn Board.cycle_step(edit self, spot: Spot) {
   claim every other: Spot { @note_at(other) == (old self).note_at(other) }
+  claim identical(@work, Work { ..old @work, guessed_steps: @work.guessed_steps })
+  claim every other: Spot {
+    other == spot or @guessed_step(other) == (old self).guessed_step(other)
+  }
 
   match @guessed_step(spot) {
     none => @work.guessed_steps[spot] = :higher
@@ -97,6 +113,9 @@ pub fn Board.clear(edit self, place: Place) {
     is_silenced = place == :icicle(spot) and not @is_starting_note(spot)
     @note_at(spot) == if is_silenced { none } else { (old self).note_at(spot) }
   }
+
+  claim identical(@work.guessed_steps, old @work.guessed_steps)
+  claim keeps_pencil_elsewhere(place, old @work, @work)
 
   if place is :icicle(spot) and @note_at(spot) is not none {
     @tune(spot, none)

@@ -42,6 +42,12 @@ pub type Progress {
       if (old self).had_help(song) { @had_help(song) }
     }
   }
+  // Only a move or a fresh attempt changes a player's work.
+  claim every method except [record, refreeze] {
+    every song: Song {
+      identical(@attempt(song).work, (old self).attempt(song).work)
+    }
+  }
 
 pub Award is Json
 pub Attempt is Json
@@ -118,8 +124,6 @@ pub fn Progress.take_hint(edit self, song: Song, puzzle: Puzzle) -> Hint? {
 }
 
 fn Progress.note_help(edit self, song: Song) {
-  claim identical(@attempt(song).work, (old self).attempt(song).work)
-
   @attempts.get_or_insert(song, Attempt {}).had_help = true
 }
 
