@@ -11,6 +11,28 @@ It's written in Stet, whose web pages are experimental. It has only been tried i
     stet prove             # proves its claims
     stet release           # writes the site to site/dist
 
+## Questions for the owner
+
+The brief doesn't settle these. Each can cost a player work or a star, or give a star away.
+
+1. **Should Written clues cost a star without asking?** If it's left on, "Next song" or "Freeze it
+   again" costs the new attempt's star before it can be switched off, and the song has to be thawed
+   once more to try for it. It could instead be a switch for each song, which starts off.
+2. **Should "Freeze it again" and "Start over" ask first?** The first wipes a finished grid and its
+   pencil notes, with no Undo. The second can be undone only until a reload, a change of song or any
+   save in another tab.
+3. **Should a star need a fresh puzzle?** A player can follow the hints, freeze the song again and
+   type in the same answer for a star. The star could be for first attempts alone.
+4. **Should the last moves outlast a browser's crash?** Today they can be lost, with any star that
+   they won. Stet's `:unsent` storage would keep them, but every player's save would have to move.
+5. **Should a save that can't be read be salvaged?** One bad part, such as a song from a later
+   release, loses all work and stars without a word. The old text is kept as "icicle-choir.unread",
+   but nothing restores it.
+6. **Should help be refused when it can't be saved?** It's given anyway, so with full storage a hint
+   and a reload leave the star still to be won.
+7. **Should a tab come back to its own song after a reload?** It opens the one that any tab chose
+   last.
+
 ## How to play
 
 - **Ring a bell** to hear a row's notes as one chord.
@@ -66,13 +88,16 @@ For any saved progress:
 ### Where the proofs stop
 
 - **At the screen.** No claim says what a view draws, or which number a button passes. So it's only
-  tested that a bell asks for its own row of the open song, and that the tags show no clue before
-  it's released.
+  tested that a bell asks for its own row of the open song, that the tags show no clue before it's
+  released, and that a hint goes once it may no longer be true.
 - **At the speaker.** It's only tested that a performed score reaches the synthesizer, that cents
-  become the right frequencies, that beats start on time, and that nothing else is heard.
+  become the right frequencies, that each sound is loud enough to hear, that beats start on time,
+  and that nothing else is heard.
 - **At the saved progress.** The star's claims cover every method of `Progress`, including any
-  that's added later. That the page passes them the open song and its puzzle, and keeps what they
-  change, is only tested. Help that the browser fails to save is forgotten at a reload, and anyone
+  that's added later. That the page passes them the open song, its puzzle and the work on the
+  screen, and keeps what they change, is only tested. So are Undo, Redo and "Start over".
+- **At the browser's storage.** Work, stars and the record of help can all be lost if a save fails
+  or can't be read, if the browser crashes, or if two tabs save within a few milliseconds. Anyone
   can edit their own storage.
 - **At searching.** Claims are about calls that return. That composing a song or looking for a hint
   ever succeeds is only tested. The reasons in a hint's explanation are only tested too.
@@ -87,7 +112,8 @@ For any saved progress:
 - On the page, every bell, bird and written clue of every song matches its sheet (songs.tests).
 - In two tabs, a song wins its star just when no help was on a screen (stars.tests).
 - Each tune lasts under 15 seconds, and sings the rows and then the columns, each note in its place.
-- Page tests also cover the wording of hints, saving, Undo, the keys and the fit on phones.
+- Page tests also cover the wording of hints, saving, Undo, the keys and the fit on phones,
+  where each press of Hint has to show its icicle.
 - **What's really heard.** test/listen.py records the built page through Chromium's Web Audio. It
   checks that the five notes and a song's chords are within 5 cents, that a chord's notes come
   together, that slides go the right way, that a clue cuts off the last, and that the longest tune
