@@ -11,27 +11,38 @@ It's written in Stet, whose web pages are experimental. It has only been tried i
     stet prove             # proves its claims
     stet release           # writes the site to site/dist
 
-## Questions for the owner
+## Stars, freezing again and saves
 
-The brief doesn't settle these. Each can cost a player work or a star, or give a star away.
+These must always hold:
 
-1. **Should Written clues cost a star without asking?** If it's left on, "Next song" or "Freeze it
-   again" costs the new attempt's star before it can be switched off, and the song has to be thawed
-   once more to try for it. It could instead be a switch for each song, which starts off.
-2. **Should "Freeze it again" and "Start over" ask first?** The first wipes a finished grid and its
-   pencil notes, with no Undo. The second can be undone only until a reload, a change of song or any
-   save in another tab.
-3. **Should a star need a fresh puzzle?** A player can follow the hints, freeze the song again and
-   type in the same answer for a star. The star could be for first attempts alone.
-4. **Should the last moves outlast a browser's crash?** Today they can be lost, with any star that
-   they won. Stet's `:unsent` storage would keep them, but every player's save would have to move.
-5. **Should a save that can't be read be salvaged?** One bad part, such as a song from a later
-   release, loses all work and stars without a word. The old text is kept as "icicle-choir.unread",
-   but nothing restores it.
-6. **Should help be refused when it can't be saved?** It's given anyway, so with full storage a hint
-   and a reload leave the star still to be won.
-7. **Should a tab come back to its own song after a reload?** It opens the one that any tab chose
-   last.
+- A player loses a song's star only by asking for a hint or written clues in that song, and an
+  attempt with either never wins one.
+- A finished grid is cleared only after the player has agreed to it.
+- Damage to one song's saved work never costs another song's work, or any award that can be read.
+
+**Written clues belongs to one song.** Each song's switch starts off, and is off again after "Freeze
+it again". It's saved with its song, and shows in any tab on that song. Turning it on in a frozen
+song costs that attempt's star, and turning it off doesn't give that back. On a thawed grid it costs
+nothing, then or later. In an older save every switch starts off, and help on record stays on record.
+
+**"Freeze it again" asks first.** It says that the grid and its pencil notes will be cleared, and
+that the songbook keeps the award, and offers "Keep it" and "Freeze it". The focus starts on "Keep
+it", and Escape means the same. The game's keys do nothing while it asks. "Start over" has Undo, so
+it doesn't ask.
+
+**A damaged save keeps what can be read.** A song whose work can't be read starts blank, and keeps
+its award and its record of help where those can be read. An unreadable award, or an entry for a song
+that doesn't exist, is left out. If the last song doesn't exist, song 1 opens. Text that isn't a save
+at all gives a fresh start. In each case the page says "Some of your saved progress couldn't be
+read." until that's dismissed, and the old text is kept aside as "icicle-choir.unread". A first visit
+or a sound older save shows no message.
+
+The owner has accepted these limits:
+
+- A replay can win a star, since playing again is practice.
+- A browser's crash may lose the last moves.
+- Help is given even when it can't be saved.
+- A reload opens the song that any tab chose last.
 
 ## How to play
 
@@ -137,9 +148,6 @@ Nothing checks that it sounds pleasant, and nobody has listened to it yet.
   marked at once.
 - A song earns a star if it's thawed with no hints and no written clues. "Start over" doesn't forget
   help that was taken, but "Freeze it again" does. A thawed grid can't be changed until then.
-- Written clues is one switch for every song and tab. While it's on, it costs the star of any frozen
-  song that's on the screen, even one that's only opened in passing, or that has just been frozen
-  again. A tab that's out of sight costs nothing until it's looked at.
 - Undo goes back no further than the last reload, change of song or change from another tab.
 
 ## The code
