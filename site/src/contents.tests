@@ -53,13 +53,13 @@ test "a look at the written clues costs the star, which a fresh attempt can stil
   expect look_up(tab, 1) == ["1 of 36 thawed, 1 by ear", "1. First Frost, thawed by ear"]
 }
 
-test "written clues that were left on from another song count as help" {
+test "written clues that were left on in another song don't count as help" {
   tab = open_tab("/")
   open_song(tab, 2)
   tab.click("Written clues")
   open_song(tab, 1)
   thaw_first_song(tab)
-  expect look_up(tab, 1)[1] == "1. First Frost, thawed"
+  expect look_up(tab, 1)[1] == "1. First Frost, thawed by ear"
 }
 
 test "the last two songs can be played through, and lead back to the songbook" {

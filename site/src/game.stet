@@ -1,6 +1,5 @@
 // The song that's open, and the moves that a player can make in it.
 import storage
-import tab
 import extra/undo
 import ./board { Board, Place, Work }
 import ./clues { Spot }
@@ -42,17 +41,8 @@ pub live board = @saved.value.board(@song, @puzzle)
 pub live is_thawed = @board.is_thawed()
 pub live can_undo = @history.can_undo() and not @is_thawed
 pub live can_redo = @history.can_redo() and not @is_thawed
-pub live shows_written = @saved.value.shows_written
+pub live shows_written = @saved.value.shows_written(@song, @puzzle)
 pub live reveals_clues = @saved.value.reveals_clues(@song, @puzzle)
-
-// The switch may have been turned on in another song, in another tab or on an earlier visit. A tab
-// that's out of sight waits, since nobody is reading it.
-task take_written_clues {
-  run while @shows_written and not @reveals_clues and tab.visible
-
-  (number, current) = (@song, @puzzle)
-  @saved.change(it => it.take_written_clues(number, current))
-}
 
 pub live selected: Place = match @chosen {
   none => :icicle(first_to_tune())
@@ -134,7 +124,10 @@ pub fn play_tune() { playback.perform(tune.thaw_score(@puzzle)) }
 
 pub fn choose_mode(wanted: Mode) { @mode = wanted }
 
-pub fn show_written(is_shown: Bool) { @saved.change(it => it.show_written(is_shown)) }
+pub fn show_written(is_shown: Bool) {
+  (number, seen) = (@song, @board)
+  @saved.change(it => it.show_written(number, seen, is_shown))
+}
 
 pub fn is_selected(place: Place) -> Bool { @selected == place and not @is_thawed }
 

@@ -15,12 +15,11 @@ pub table Standing | label: Str {
   by_ear           | "thawed by ear"
 }
 
-pub data Attempt { work: Work = Work {}, had_help: Bool = false }
+pub data Attempt { work: Work = Work {}, had_help: Bool = false, shows_written: Bool = false }
 
 // Help is put on record before it's shown, so the star's rule needn't know how a player came by it.
 pub type Progress {
   pub readonly last_song: Song = 1,
-  pub readonly shows_written: Bool = false,
   pub readonly attempts: Map<Song, Attempt> = Map(),
   pub readonly awards: Map<Song, Award> = Map(),
 }
@@ -42,6 +41,12 @@ pub type Progress {
       if (old self).had_help(song) { @had_help(song) }
     }
   }
+  // Only asking for help puts it on record.
+  claim every method except [take_hint, show_written, note_help] {
+    every song: Song {
+      if @had_help(song) { (old self).had_help(song) }
+    }
+  }
   // Only a move or a fresh attempt changes a player's work.
   claim every method except [record, refreeze] {
     every song: Song {
@@ -51,7 +56,9 @@ pub type Progress {
 
 pub Award is Json
 pub Attempt is Json
-pub Progress is Json
+
+// Earlier releases had one switch for the written clues of every song.
+pub Progress is Json { removed = ["shows_written"] }
 
 pub fn Progress.new() -> Progress { Progress {} }
 
@@ -61,7 +68,7 @@ pub fn Progress.had_help(self, song: Song) -> Bool { @attempt(song).had_help }
 spec fn Progress.has_star(self, song: Song) -> Bool { @awards.get(song) == some(:by_ear) }
 
 spec fn differs_only_in(song: Song, before: Progress, after: Progress) -> Bool {
-  before.shows_written == after.shows_written and every other: Song {
+  every other: Song {
     other == song
       or (identical(before.attempt(other), after.attempt(other))
         and before.awards.get(other) == after.awards.get(other))
@@ -91,31 +98,45 @@ pub fn Progress.open(edit self, song: Song) {
   @last_song = song
 }
 
-pub fn Progress.show_written(edit self, is_shown: Bool) {
-  claim identical(self, Progress { ..old self, shows_written: is_shown })
+// Whether a song's switch is on. It costs nothing on a thawed grid, so it's off again if damage to
+// the save has frozen that grid.
+pub fn Progress.shows_written(self, song: Song, puzzle: Puzzle) -> Bool {
+  @attempt(song).shows_written and (@had_help(song) or @board(song, puzzle).is_thawed())
+}
 
-  @shows_written = is_shown
+// Sets the switch of a song whose board a tab has `seen`. If that had thawed, the press has to cost
+// nothing, so it's dropped if another tab has frozen the song again.
+pub fn Progress.show_written(edit self, song: Song, seen: Board, is_shown: Bool) {
+  spec is_frozen = not (old self).board(song, seen.puzzle).is_thawed()
+  claim if is_frozen and seen.is_thawed() {
+    identical(self, old self)
+  } else {
+    @shows_written(song, seen.puzzle) == is_shown
+  }
+
+  claim @had_help(song)
+    == ((old self).had_help(song) or (is_shown and is_frozen and not seen.is_thawed()))
+  claim differs_only_in(song, old self, self)
+
+  if not @board(song, seen.puzzle).is_thawed() {
+    if seen.is_thawed() { return }
+    if is_shown { @note_help(song) }
+  }
+
+  @attempts.get_or_insert(song, Attempt {}).shows_written = is_shown
 }
 
 // Whether a song's clues may be drawn in writing. Once it has thawed, they have nothing to hide.
 pub fn Progress.reveals_clues(self, song: Song, puzzle: Puzzle) -> Bool {
   claim if result { @had_help(song) or @board(song, puzzle).is_thawed() }
-  claim if not @shows_written { result == @board(song, puzzle).is_thawed() }
+  claim result == (@shows_written(song, puzzle) or @board(song, puzzle).is_thawed())
 
-  (@shows_written and @had_help(song)) or @board(song, puzzle).is_thawed()
-}
-
-// Counts the written clues as help for a song that's on the screen, so that they can be revealed.
-pub fn Progress.take_written_clues(edit self, song: Song, puzzle: Puzzle) {
-  claim if @shows_written { @reveals_clues(song, puzzle) }
-  claim if not @shows_written or @board(song, puzzle).is_thawed() { identical(self, old self) }
-  claim differs_only_in(song, old self, self)
-
-  if @shows_written and not @reveals_clues(song, puzzle) { @note_help(song) }
+  (@attempt(song).shows_written and @had_help(song)) or @board(song, puzzle).is_thawed()
 }
 
 pub fn Progress.take_hint(edit self, song: Song, puzzle: Puzzle) -> Hint? {
   claim if result is none { identical(self, old self) } else { @had_help(song) }
+  claim @shows_written(song, puzzle) == (old self).shows_written(song, puzzle)
   claim differs_only_in(song, old self, self)
 
   hint = try hints.hint_for(@board(song, puzzle))
@@ -123,8 +144,10 @@ pub fn Progress.take_hint(edit self, song: Song, puzzle: Puzzle) -> Hint? {
   hint
 }
 
+// Until a frozen song has had help its switch is off, whatever was saved.
 fn Progress.note_help(edit self, song: Song) {
-  @attempts.get_or_insert(song, Attempt {}).had_help = true
+  if @had_help(song) { return }
+  @attempts[song] = Attempt { ..@attempt(song), had_help: true, shows_written: false }
 }
 
 // Saves a move that turned the work that a tab had `seen` into `board`. A thawed grid is left
@@ -133,7 +156,7 @@ pub fn Progress.record(edit self, song: Song, seen: Work, board: Board) {
   spec was_thawed = (old self).board(song, board.puzzle).is_thawed()
   spec is_saved = (old self).attempt(song).work == seen and not was_thawed
   spec thaws = is_saved and board.is_thawed()
-  spec is_unaided = not (old self).had_help(song) and not old @shows_written
+  spec is_unaided = not (old self).had_help(song)
   claim if is_saved {
     identical(@attempt(song).work, board.work)
   } else {
@@ -142,12 +165,12 @@ pub fn Progress.record(edit self, song: Song, seen: Work, board: Board) {
 
   claim @awards.has(song) == ((old @awards).has(song) or thaws)
   claim @has_star(song) == ((old self).has_star(song) or (thaws and is_unaided))
-  claim if is_unaided { not @had_help(song) }
+  claim @shows_written(song, board.puzzle) == (old self).shows_written(song, board.puzzle)
   claim differs_only_in(song, old self, self)
 
   if @attempt(song).work != seen or @board(song, board.puzzle).is_thawed() { return }
-  had_help = @had_help(song) or @shows_written
-  @attempts[song] = Attempt { work: board.work, had_help }
+  (had_help, shows_written) = (@had_help(song), @shows_written(song, board.puzzle))
+  @attempts[song] = Attempt { work: board.work, had_help, shows_written }
   if board.is_thawed() and @awards.get(song) != some(:by_ear) {
     @awards[song] = if had_help { :thawed } else { :by_ear }
   }

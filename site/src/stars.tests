@@ -11,62 +11,88 @@ with test_tabs, Speaker = Ear {}
 
 fn first_chord(tab: BrowserTab) -> Text { tab.texts(css("#slate-0 b")).join(" ") }
 
-test "clues that were read in passing cost the star, though they were turned off in another song" {
+fn has_no_written_clues(tab: BrowserTab) -> Bool {
+  not tab.is_checked("Written clues") and tab.count(css(".tag b")) == 0
+}
+
+test "written clues that are left on in one song cost the next song nothing" {
   tab = open_tab("/")
   tab.click("Written clues")
+  thaw(tab, 1)
+  expect coach(tab).starts_with("It thaws! ") and tab.is_checked("Written clues")
+  tab.click("Next song")
+  expect has_no_written_clues(tab)
+  thaw(tab, 2)
+  expect look_up(tab, 1) == ["2 of 36 thawed, 1 by ear", "1. First Frost, thawed"]
+  expect look_up(tab, 2)[1] == "2. Two Mittens, thawed by ear"
+}
+
+test "a switch is saved with its song, and turning it off doesn't give the star back" {
+  tab = open_tab("/")
   open_song(tab, 2)
-  expect first_chord(tab) == "mi sol"
-  open_song(tab, 1)
   tab.click("Written clues")
+  open_song(tab, 3)
+  expect has_no_written_clues(tab)
+  tab.reload()
   open_song(tab, 2)
+  expect tab.is_checked("Written clues") and first_chord(tab) == "mi sol"
+  tab.click("Written clues")
+  expect has_no_written_clues(tab)
   thaw(tab, 2)
   expect look_up(tab, 2) == ["1 of 36 thawed, 0 by ear", "2. Two Mittens, thawed"]
-  expect coach(tab).starts_with("It thaws! ")
-
-  // The third song's clues were never shown.
   tab.click("Next song")
   thaw(tab, 3)
   expect look_up(tab, 3)[1] == "3. Robin's Tracks, thawed by ear"
 }
 
-test "clues that another tab turned on and off cost the star" {
-  (first, second) = (open_tab("/"), open_tab("/"))
-  open_song(second, 2)
-  first.click("Written clues")
-  expect first_chord(second) == "mi sol"
-  first.click("Written clues")
-  thaw(second, 2)
-  expect look_up(second, 2)[1] == "2. Two Mittens, thawed"
-}
-
-test "a tab that's out of sight loses its song's star only if it's looked at while the clues are on" {
-  (first, second) = (open_tab("/"), open_tab("/"))
-  open_song(second, 2)
-  second.hide()
-  first.click("Written clues")
-  is_looked_at = each(false, true)
-  if is_looked_at {
-    second.show()
-    expect first_chord(second) == "mi sol"
-  }
-
+test "a switch shows in every tab on its song, and costs a tab on another song nothing" {
+  (first, second, third) = (open_tab("/"), open_tab("/"), open_tab("/"))
+  open_song(third, 2)
+  if each(false, true) { second.hide() }
   first.click("Written clues")
   second.show()
-  thaw(second, 2)
-  expect look_up(second, 2)[1].ends_with("by ear") == not is_looked_at
+  expect second.is_checked("Written clues") and first_chord(second) == "mi la"
+  expect has_no_written_clues(third)
+  thaw(third, 2)
+  second.click("Written clues")
+  expect has_no_written_clues(first)
+  thaw(first, 1)
+  expect look_up(first, 1) == ["2 of 36 thawed, 1 by ear", "1. First Frost, thawed"]
 }
 
-test "clues that are on when a song is frozen again count against the fresh attempt" {
+test "a switch that's turned on in a thawed song costs nothing, then or later" {
+  tab = open_tab("/")
+  thaw(tab, 1)
+  tab.click("Written clues")
+  tab.reload()
+  expect tab.is_checked("Written clues")
+  expect coach(tab).starts_with("It thaws, and you did it all by ear!")
+  tab.click("Freeze it again")
+  expect has_no_written_clues(tab)
+  thaw(tab, 1)
+  expect coach(tab).starts_with("It thaws, and you did it all by ear!")
+}
+
+test "nor does it cost a fresh attempt that the tab has missed" {
+  tab = open_tab("/")
+  tab.click("Hint")
+  thaw(tab, 1)
+  tab.store(:local, "icicle-choir", `{"awards":[[1,"thawed"]]}`, is_heard: false)
+  tab.click("Written clues")
+  expect has_no_written_clues(tab) and not is_thawed(tab)
+  thaw(tab, 1)
+  expect look_up(tab, 1)[1] == "1. First Frost, thawed by ear"
+}
+
+test "freezing a song again turns its switch off, so the fresh attempt can win the star" {
   tab = open_tab("/")
   tab.click("Written clues")
   thaw(tab, 1)
   tab.click("Freeze it again")
-  expect first_chord(tab) == "mi la"
-  open_song(tab, 2)
-  tab.click("Written clues")
-  open_song(tab, 1)
-  thaw(tab, 1)
+  expect drawn_notes(tab) == "- - - - - la" and has_no_written_clues(tab)
   expect look_up(tab, 1)[1] == "1. First Frost, thawed"
+  thaw(tab, 1)
+  expect look_up(tab, 1)[1] == "1. First Frost, thawed by ear"
 }
 
 test "the songbook draws a star beside the songs that have one, and no others" {
@@ -80,20 +106,32 @@ test "the songbook draws a star beside the songs that have one, and no others" {
   expect tab.texts(css("li:has(path[d^='M11.525 2.295']) small")) == ["2", "36"]
 }
 
-// The first release could save this, and so can a tab whose write crosses this one's.
-const clues_on_with_no_help = `{"last_song":2,"shows_written":true}`
+// Earlier releases had one switch for every song.
+const older_save = `{"last_song":1,"shows_written":true,"attempts":[`
+  + `[1,{"work":{"tuned":[],"penciled":[],"guessed_steps":[]},"had_help":true}]],"awards":[]}`
 
-test "clues that were saved as on cost the star, even if the note of that is then overwritten" {
+test "in an older save every switch starts off, and help on record stays on record" {
   tab = open_blank_tab()
-  tab.store(:local, "icicle-choir", clues_on_with_no_help)
+  tab.store(:local, "icicle-choir", older_save)
   tab.visit("/")
-  if each(false, true) { tab.store(:local, "icicle-choir", clues_on_with_no_help) }
-  expect first_chord(tab) == "mi sol"
-  open_song(tab, 1)
-  tab.click("Written clues")
-  open_song(tab, 2)
+  expect has_no_written_clues(tab)
+  thaw(tab, 1)
+  tab.click("Next song")
+  expect has_no_written_clues(tab)
   thaw(tab, 2)
-  expect look_up(tab, 2)[1] == "2. Two Mittens, thawed"
+  expect look_up(tab, 1) == ["2 of 36 thawed, 1 by ear", "1. First Frost, thawed"]
+}
+
+test "a switch that was saved as on, in a frozen song with no help on record, is off and stays off" {
+  tab = open_blank_tab()
+  tab.store(:local, "icicle-choir", `{"attempts":[[1,{"shows_written":true}]]}`)
+  tab.visit("/")
+  is_hinted = each(false, true)
+  if is_hinted { tab.click("Hint") }
+  expect has_no_written_clues(tab)
+  thaw(tab, 1)
+  expect not tab.is_checked("Written clues")
+  expect look_up(tab, 1)[1].ends_with("by ear") == not is_hinted
 }
 
 test "written clues and hints still show if nothing can be saved" {
@@ -101,8 +139,8 @@ test "written clues and hints still show if nothing can be saved" {
   tab.set_storage_full(true)
   tab.click("Hint")
   expect coach(tab).starts_with("You can work out")
-  tab.click("Written clues")
   open_song(tab, 2)
+  tab.click("Written clues")
   expect first_chord(tab) == "mi sol"
 }
 
@@ -129,17 +167,24 @@ test "a tab that missed the thaw can't spoil the grid" {
 type Move = switch_clues | other_song | hint | finish | start_over | reload | hide_other_tab
 
 // What a referee knows of the first two songs, from nothing but watching the screens.
-data Referee { saw_help: Set<Int> = Set(), stars: Set<Int> = Set() }
+data Referee { switched_on: Set<Int> = Set(), saw_help: Set<Int> = Set(), stars: Set<Int> = Set() }
 
 fn song_in(tab: BrowserTab) -> Song {
   if tab.texts(css("h2")) == ["First Frost"] { 1 } else { 2 }
 }
 
 fn Referee.watch(edit self, tab: BrowserTab) {
+  expect tab.is_checked("Written clues") == @switched_on.has(song_in(tab))
   if is_thawed(tab) { return }
   is_written = first_chord(tab) != ""
   expect is_written == tab.is_checked("Written clues")
   if is_written or tab.count(css(".tone-hint")) > 0 { @saw_help.add(song_in(tab)) }
+}
+
+fn Referee.switch_clues(edit self, tab: BrowserTab) {
+  song = song_in(tab)
+  if @switched_on.has(song) { _ = @switched_on.swap_remove(song) } else { @switched_on.add(song) }
+  tab.click("Written clues")
 }
 
 // Thaws the song, or freezes it again if it has thawed.
@@ -148,6 +193,7 @@ fn Referee.finish(edit self, tab: BrowserTab) {
   if is_thawed(tab) {
     tab.click("Freeze it again")
     _ = @saw_help.swap_remove(song)
+    _ = @switched_on.swap_remove(song)
   } else {
     thaw(tab, song)
     if not @saw_help.has(song) { @stars.add(song) }
@@ -169,7 +215,7 @@ test "in two tabs, a song wins its star just when no help was on a screen" {
     }
 
     match Move.all[rng.below(Move.all.size)] {
-      :switch_clues => tab.click("Written clues")
+      :switch_clues => referee.switch_clues(tab)
       :other_song => open_song(tab, 3 - song_in(tab))
       :hint => tab.press("h")
       :finish => referee.finish(tab)
@@ -187,10 +233,9 @@ test "in two tabs, a song wins its star just when no help was on a screen" {
     for song in 1..=2 { expect saved.had_help(song) == referee.saw_help.has(song) }
   }
 
-  // With the clues off, finishing both songs shows what the page has held against each.
+  // Finishing both songs shows what the page has held against each.
   (tab, other) = if hidden == some(first) { (second, first) } else { (first, second) }
   other.close()
-  if tab.is_checked("Written clues") { tab.click("Written clues") }
   for song in 1..=2 {
     open_song(tab, song)
     if not is_thawed(tab) { referee.finish(tab) }
