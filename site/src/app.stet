@@ -1,5 +1,6 @@
 // The Icicle Choir: a grid of pitches to fill in by ear.
 import icons { Icon }
+import widgets/dialog
 import widgets/tooltips
 import ./coach { Coach }
 import ./contents { Contents }
@@ -20,6 +21,10 @@ with Speaker = Synth {}
 // No part of the page can get a hint without its being counted as help.
 claim never uses hints.hint_for except [progress.Progress.take_hint]
 
+// Nor can any part freeze a finished grid again before the player has agreed.
+claim before game.refreeze() { dialog.confirm returned true }
+claim never uses progress.Progress.refreeze except [game.refreeze]
+
 type Overlay = songbook | help
 
 var overlay: Overlay? = none
@@ -38,6 +43,7 @@ view Page() {
     </main>
     if @overlay == some(:songbook) { <Contents on.close={@overlay = none}/> }
     if @overlay == some(:help) { <Help on.close={@overlay = none}/> }
+    <dialog.ConfirmDialog/>
     <tooltips.Tooltips/>
   </div>
 }

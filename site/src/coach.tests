@@ -76,7 +76,7 @@ test "the ending only says that it was by ear if there was no hint" {
   tab.reload()
   thaw_first_song(tab)
   expect coach(tab).starts_with("It thaws! ")
-  tab.click("Freeze it again")
+  player.freeze_again(tab)
   thaw_first_song(tab)
   tab.click("Written clues")
   expect coach(tab).starts_with("It thaws, and you did it all by ear!")

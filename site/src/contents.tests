@@ -47,7 +47,7 @@ test "a look at the written clues costs the star, which a fresh attempt can stil
   tab.click("Start over")
   thaw_first_song(tab)
   expect look_up(tab, 1) == ["1 of 36 thawed, 0 by ear", "1. First Frost, thawed"]
-  tab.click("Freeze it again")
+  player.freeze_again(tab)
   expect tab.is_disabled("Undo")
   thaw_first_song(tab)
   expect look_up(tab, 1) == ["1 of 36 thawed, 1 by ear", "1. First Frost, thawed by ear"]

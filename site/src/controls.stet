@@ -1,5 +1,6 @@
 // The five notes, and the tools that go with them.
 import icons { Icon }
+import widgets/dialog
 import ./game { Mode }
 import ./playback
 import ./scale { Note }
@@ -57,6 +58,23 @@ pub view Tools() {
 
 // These take the place of the modes and the tools when the ice has thawed.
 pub view Encore(on.browse) {
+  var is_asking = false
+
+  // A task stops with its view, so the question goes if another tab freezes the song first.
+  task ask {
+    run while @is_asking
+
+    is_agreed = await dialog.confirm(
+      "Freeze it again?",
+      detail: "The grid and its pencil notes will be cleared. The songbook keeps your award.",
+      accept: "Freeze it",
+      decline: "Keep it",
+      is_destructive: true,
+    )
+    @is_asking = false
+    if is_agreed { game.refreeze() }
+  }
+
   <div class="encore">
     if Song.of(game.song + 1) is some(next) {
       <button class="primary" on.click={game.open(next)}>
@@ -66,6 +84,6 @@ pub view Encore(on.browse) {
       <button class="primary" on.click={on.browse()}>"Back to the songbook"</button>
     }
     <button on.click={game.play_tune()}><Icon name={icons.play}/>"Hear it again"</button>
-    <button on.click={game.refreeze()}><Icon name={icons.snowflake}/>"Freeze it again"</button>
+    <button on.click={@is_asking = true}><Icon name={icons.snowflake}/>"Freeze it again"</button>
   </div>
 }

@@ -42,7 +42,7 @@ test "freezing it again stops the tune, and hides the answer and the clues" {
   thaw_first_song(tab)
   wait(1100ms)
   hushes = Speaker.hush.calls.size
-  tab.click("Freeze it again")
+  player.freeze_again(tab)
   expect Speaker.hush.calls.size == hushes + 1 and tab.count(css(".singing")) == 0
   expect not player.is_thawed(tab) and drawn_notes(tab) == "- - - - - la"
   expect tab.texts(css(".step")) == ["?", "?", "?", "?"]

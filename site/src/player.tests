@@ -55,6 +55,11 @@ pub fn thaw(tab: BrowserTab, song: Song) {
   }
 }
 
+pub fn freeze_again(tab: BrowserTab) {
+  tab.click("Freeze it again")
+  tab.click("Freeze it")
+}
+
 pub fn is_thawed(tab: BrowserTab) -> Bool { tab.count(css(".dawn")) == 1 }
 
 pub fn open_song(tab: BrowserTab, song: Int) {

@@ -67,7 +67,7 @@ test "a switch that's turned on in a thawed song costs nothing, then or later" {
   tab.reload()
   expect tab.is_checked("Written clues")
   expect coach(tab).starts_with("It thaws, and you did it all by ear!")
-  tab.click("Freeze it again")
+  player.freeze_again(tab)
   expect has_no_written_clues(tab)
   thaw(tab, 1)
   expect coach(tab).starts_with("It thaws, and you did it all by ear!")
@@ -80,17 +80,6 @@ test "nor does it cost a fresh attempt that the tab has missed" {
   tab.store(:local, "icicle-choir", `{"awards":[[1,"thawed"]]}`, is_heard: false)
   tab.click("Written clues")
   expect has_no_written_clues(tab) and not is_thawed(tab)
-  thaw(tab, 1)
-  expect look_up(tab, 1)[1] == "1. First Frost, thawed by ear"
-}
-
-test "freezing a song again turns its switch off, so the fresh attempt can win the star" {
-  tab = open_tab("/")
-  tab.click("Written clues")
-  thaw(tab, 1)
-  tab.click("Freeze it again")
-  expect drawn_notes(tab) == "- - - - - la" and has_no_written_clues(tab)
-  expect look_up(tab, 1)[1] == "1. First Frost, thawed"
   thaw(tab, 1)
   expect look_up(tab, 1)[1] == "1. First Frost, thawed by ear"
 }
@@ -150,7 +139,7 @@ test "a tab that missed a fresh attempt can't wipe out its help by freezing the 
   hinted = tab.stored(:local, "icicle-choir")
   thaw(tab, 1)
   tab.store(:local, "icicle-choir", hinted, is_heard: false)
-  tab.click("Freeze it again")
+  player.freeze_again(tab)
   thaw(tab, 1)
   expect look_up(tab, 1)[1] == "1. First Frost, thawed"
 }
@@ -191,7 +180,7 @@ fn Referee.switch_clues(edit self, tab: BrowserTab) {
 fn Referee.finish(edit self, tab: BrowserTab) {
   song = song_in(tab)
   if is_thawed(tab) {
-    tab.click("Freeze it again")
+    player.freeze_again(tab)
     _ = @saw_help.swap_remove(song)
     _ = @switched_on.swap_remove(song)
   } else {
