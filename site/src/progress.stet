@@ -22,6 +22,8 @@ pub type Progress {
   pub readonly last_song: Song = 1,
   pub readonly attempts: Map<Song, Attempt> = Map(),
   pub readonly awards: Map<Song, Award> = Map(),
+  // Part of a save couldn't be read, and the player hasn't yet dismissed the news.
+  pub readonly was_damaged: Bool = false,
 }
   // No award is ever taken away or lowered.
   claim every method {
@@ -61,6 +63,35 @@ pub Attempt is Json
 pub Progress is Json { removed = ["shows_written"] }
 
 pub fn Progress.new() -> Progress { Progress {} }
+
+// Puts together the parts of a damaged save that could be read, which may list a song twice.
+pub fn Progress.salvaged(
+  last_song: Song?,
+  attempts: [(Song, Attempt)],
+  awards: [(Song, Award)],
+) -> Progress {
+  claim result.was_damaged and result.last_song == (last_song else 1)
+  claim every song: Song {
+    first = attempts.first_where(entry => entry.0 == song)
+    identical(result.attempt(song), first?.1 else Attempt {})
+  }
+
+  claim every song: Song {
+    result.has_star(song) == awards.has((song, :by_ear))
+      and result.awards.has(song) == (awards.has((song, :by_ear)) or awards.has((song, :thawed)))
+  }
+
+  var kept = Progress { last_song: last_song else 1, was_damaged: true }
+  for (song, attempt) in attempts {
+    if not kept.attempts.has(song) { kept.attempts[song] = attempt }
+  }
+
+  for (song, award) in awards {
+    if kept.awards.get(song) != some(:by_ear) { kept.awards[song] = award }
+  }
+
+  kept
+}
 
 pub fn Progress.attempt(self, song: Song) -> Attempt { @attempts.get(song) else Attempt {} }
 pub fn Progress.had_help(self, song: Song) -> Bool { @attempt(song).had_help }
