@@ -30,6 +30,15 @@ header label {
   white-space: nowrap;
 }
 
+.damage {
+  display: flex;
+  align-items: center;
+  justify-content: space-between;
+  gap: 1rem;
+  width: min(32rem, 100% - 1.5rem);
+  margin: 0.25rem auto 0.5rem;
+}
+
 main {
   display: grid;
   /* The desk stands on a row of fixed height, so a long hint doesn't move its buttons. */

@@ -32,7 +32,10 @@ var overlay: Overlay? = none
 view Page() {
   <div class="page" on.keydown={keyboard.handle(event)}>
     <Scenery is_dawn={game.is_thawed}/>
-    <TopBar/>
+    <div>
+      <TopBar/>
+      if game.progress_made.was_damaged { <DamageNotice/> }
+    </div>
     <main>
       <hgroup>
         <p>"Song {game.song} of {songbook.song_count}"</p>
@@ -67,6 +70,13 @@ view TopBar() {
       <Icon name={icons.circle_question_mark}/><span class="wide-only">"How to play"</span>
     </button>
   </header>
+}
+
+view DamageNotice() {
+  <div class="alert warning damage">
+    <p role="alert">"Some of your saved progress couldn't be read."</p>
+    <button class="small" on.click={game.dismiss_damage()}>"Dismiss"</button>
+  </div>
 }
 
 view Desk() {

@@ -21,7 +21,8 @@ fn advice() -> (Tone, Text) {
 }
 
 fn congratulation() -> Text {
-  if game.attempt.had_help {
+  // A damaged save may have lost the star.
+  if game.attempt.had_help or game.progress_made.standing(game.song) != :by_ear {
     "It thaws! Listen to your rows, and then your columns."
   } else {
     "It thaws, and you did it all by ear! That's a star in your songbook."

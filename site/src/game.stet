@@ -7,6 +7,7 @@ import ./hints { Hint }
 import ./playback
 import ./progress { Progress }
 import ./rehearsal
+import ./salvage
 import ./scale { Note }
 import ./score
 import ./songbook { Song }
@@ -19,7 +20,14 @@ pub table Mode | label: Str {
   listen       | "Listen"
 }
 
-live saved = storage.slot("icicle-choir", Progress(), on.outside_change: forget_the_past())
+const save_key = "icicle-choir"
+
+live saved = storage.slot(
+  save_key,
+  Progress(),
+  from_text: salvage.read,
+  on.outside_change: forget_the_past(),
+)
 
 // Each tab keeps its own song open.
 pub var song = @saved.value.last_song
@@ -43,6 +51,27 @@ pub live can_undo = @history.can_undo() and not @is_thawed
 pub live can_redo = @history.can_redo() and not @is_thawed
 pub live shows_written = @saved.value.shows_written(@song, @puzzle)
 pub live reveals_clues = @saved.value.reveals_clues(@song, @puzzle)
+
+// A slot only keeps text aside if it could read none of it.
+fn keep_damaged_text() {
+  text = Storage.get(:local, save_key) else return
+  if salvage.read_sound(text) is none { _ = Storage.set(:local, "{save_key}.unread", text) }
+}
+
+// The copy is there as soon as the page tells of the damage.
+task keep_damaged_text_at_once {
+  run while @saved.value.was_damaged
+
+  keep_damaged_text()
+}
+
+// The text that this replaces may have been damaged since the tab last heard of it.
+fn change_progress<R: Owned>(make_change: pure fn(edit Progress) -> R) -> R {
+  keep_damaged_text()
+  @saved.change(make_change)
+}
+
+pub fn dismiss_damage() { change_progress(it => it.dismiss_damage()) }
 
 pub live selected: Place = match @chosen {
   none => :icicle(first_to_tune())
@@ -69,7 +98,7 @@ pub fn open(number: Song) {
   @chosen = none
   @mode = :tune
   forget_the_past()
-  @saved.change(it => it.open(number))
+  change_progress(it => it.open(number))
 }
 
 // A thawed grid is left alone, so that a stray press can't spoil it.
@@ -85,7 +114,7 @@ fn change(make_change: fn(edit Board)) {
 fn save(work: Work) {
   if work.tuned != @board.work.tuned { @hint = none }
   (number, seen, changed) = (@song, @board.work, Board { puzzle: @puzzle, work })
-  @saved.change(it => it.record(number, seen, changed))
+  change_progress(it => it.record(number, seen, changed))
   if @is_thawed { play_tune() }
 }
 
@@ -107,13 +136,13 @@ pub fn refreeze() {
   (number, current) = (@song, @puzzle)
   playback.silence()
   forget_the_past()
-  @saved.change(it => it.refreeze(number, current))
+  change_progress(it => it.refreeze(number, current))
 }
 
 // The first press says where to look, and the second explains.
 pub fn ask_for_hint() {
   (number, current) = (@song, @puzzle)
-  found = @saved.change(it => it.take_hint(number, current)) else return
+  found = change_progress(it => it.take_hint(number, current)) else return
   @hint_presses = if @hint is none { 1 } else { @hint_presses + 1 }
   @chosen = :icicle(found.spot)
   @mode = :tune
@@ -126,7 +155,7 @@ pub fn choose_mode(wanted: Mode) { @mode = wanted }
 
 pub fn show_written(is_shown: Bool) {
   (number, seen) = (@song, @board)
-  @saved.change(it => it.show_written(number, seen, is_shown))
+  change_progress(it => it.show_written(number, seen, is_shown))
 }
 
 pub fn is_selected(place: Place) -> Bool { @selected == place and not @is_thawed }

@@ -137,6 +137,7 @@ test "work that the first release saved comes back, on the song that it was made
   tab.store(:local, "icicle-choir", first_release_save)
   tab.visit("/")
   expect tab.texts(css("hgroup > *")) == ["Song 23 of 36", "Geese Going South"]
+  expect not player.tells_of_damage(tab)
   expect drawn_notes(tab) == "sol - - - - - - - - - - - re la - -"
   expect tab.name_of(player.icicle(2, 3)) == "Row 2, column 3: silent, penciled re"
   expect tab.texts(css(".tag b")) == ["higher", "mi"]

@@ -76,3 +76,7 @@ pub fn look_up(tab: BrowserTab, song: Int) -> List<Text> {
 }
 
 pub fn coach(tab: BrowserTab) -> Text { tab.texts(css("#coach")).join("") }
+
+pub fn tells_of_damage(tab: BrowserTab) -> Bool {
+  tab.is_visible("Some of your saved progress couldn't be read.")
+}

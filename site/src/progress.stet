@@ -55,6 +55,8 @@ pub type Progress {
       identical(@attempt(song).work, (old self).attempt(song).work)
     }
   }
+  // The news of damage stays until it's dismissed.
+  claim every method except [dismiss_damage] { @was_damaged == old @was_damaged }
 
 pub Award is Json
 pub Attempt is Json
@@ -127,6 +129,12 @@ pub fn Progress.open(edit self, song: Song) {
   claim identical(self, Progress { ..old self, last_song: song })
 
   @last_song = song
+}
+
+pub fn Progress.dismiss_damage(edit self) {
+  claim identical(self, Progress { ..old self, was_damaged: false })
+
+  @was_damaged = false
 }
 
 // Whether a song's switch is on. It costs nothing on a thawed grid, so it's off again if damage to

@@ -103,7 +103,7 @@ test "in an older save every switch starts off, and help on record stays on reco
   tab = open_blank_tab()
   tab.store(:local, "icicle-choir", older_save)
   tab.visit("/")
-  expect has_no_written_clues(tab)
+  expect has_no_written_clues(tab) and not player.tells_of_damage(tab)
   thaw(tab, 1)
   tab.click("Next song")
   expect has_no_written_clues(tab)

@@ -1,0 +1,139 @@
+// What a player sees of a damaged save. salvage.tests tries many more kinds of damage.
+import test_tabs { BrowserTab, css, open_blank_tab, open_tab }
+import ./player { Ear, drawn_notes, is_thawed, look_up, open_song, tells_of_damage, thaw, tune }
+import ./speaker { Speaker }
+
+with test_tabs, Speaker = Ear {}
+
+fn saved(tab: BrowserTab) -> Text { tab.stored(:local, "icicle-choir") else "" }
+fn kept_aside(tab: BrowserTab) -> Text? { tab.stored(:local, "icicle-choir.unread") }
+
+fn open_with(text: Str) -> BrowserTab {
+  tab = open_blank_tab()
+  tab.store(:local, "icicle-choir", text)
+  tab.visit("/")
+  tab
+}
+
+test "a first visit and a sound save show no message, and keep nothing aside" {
+  tab = open_tab("/")
+  expect not tells_of_damage(tab)
+  thaw(tab, 1)
+  tab.reload()
+  expect not tells_of_damage(tab) and kept_aside(tab) is none
+}
+
+test "a damaged save keeps the other songs' work and every award that can be read" {
+  tab = open_tab("/")
+  for song in 1..=2 {
+    thaw(tab, song)
+    tab.click("Next song")
+  }
+
+  tune(tab, 1, 1, "mi")
+
+  // Only song 2 has a do.
+  damaged = saved(tab)
+    .replace(`"do"`, `"fa"`)
+    .replace(`"awards":[`, `"awards":[[99,"by_ear"],`)
+    .replace(`"last_song":3`, `"last_song":99`)
+  tab.store(:local, "icicle-choir", damaged, is_heard: false)
+  tab.reload()
+  expect tab.is_visible("First Frost") and is_thawed(tab) and tells_of_damage(tab)
+  expect kept_aside(tab) == some(damaged)
+  expect look_up(tab, 2) == ["2 of 36 thawed, 2 by ear", "2. Two Mittens, thawed by ear"]
+  open_song(tab, 2)
+  expect drawn_notes(tab) == "sol - - - - -"
+  open_song(tab, 3)
+  expect drawn_notes(tab) == "mi - - - mi -"
+
+  tab.click("Dismiss")
+  tune(tab, 1, 2, "re")
+  tab.reload()
+  expect drawn_notes(tab) == "mi re - - mi -" and not tells_of_damage(tab)
+  expect look_up(tab, 2) == ["2 of 36 thawed, 2 by ear", "2. Two Mittens, thawed by ear"]
+  open_song(tab, 2)
+  expect drawn_notes(tab) == "sol - - - - -"
+  open_song(tab, 1)
+  expect is_thawed(tab) and kept_aside(tab) == some(damaged)
+}
+
+test "text that isn't a save gives a fresh start, with the message, and is kept aside" {
+  text = each("", "[", "null", "[]", "36", `{"birds":["wren"]}`, `{"last_song":2,"attem`)
+  tab = open_with(text)
+  expect tab.is_visible("First Frost") and drawn_notes(tab) == "- - - - - la"
+  expect tells_of_damage(tab)
+  tune(tab, 1, 1, "do")
+  expect kept_aside(tab) == some(text)
+}
+
+test "the message outlasts moves and reloads, until it's dismissed in any tab" {
+  (first, second) = (open_with(`{"last_song":99}`), open_tab("/"))
+  tune(first, 1, 1, "do")
+  first.reload()
+  expect tells_of_damage(first) and tells_of_damage(second)
+  second.click("Dismiss")
+  expect not tells_of_damage(first) and not tells_of_damage(second)
+  first.reload()
+  expect not tells_of_damage(first) and drawn_notes(first) == "do - - - - la"
+}
+
+test "damage while the page is open is told of and kept aside, even if the tab missed it" {
+  tab = open_tab("/")
+  thaw(tab, 1)
+  tab.click("Next song")
+  damaged = saved(tab).replace(`"sol"`, `"fa"`)
+  tab.store(:local, "icicle-choir", damaged, is_heard: each(false, true))
+  match each(0..4) {
+    0 => tune(tab, 1, 2, "mi")
+    1 => tab.click("Hint")
+    2 => tab.click("Written clues")
+    else => open_song(tab, 3)
+  }
+
+  expect tells_of_damage(tab) and kept_aside(tab) == some(damaged)
+  expect look_up(tab, 1) == ["1 of 36 thawed, 1 by ear", "1. First Frost, thawed by ear"]
+}
+
+test "a song whose work is lost keeps its record of help" {
+  tab = open_tab("/")
+  tab.click(each("Hint", "Written clues"))
+  tune(tab, 1, 1, "do")
+  tab.store(:local, "icicle-choir", saved(tab).replace(`"do"`, `"fa"`))
+  expect drawn_notes(tab) == "- - - - - la"
+  thaw(tab, 1)
+  expect look_up(tab, 1)[1] == "1. First Frost, thawed"
+}
+
+test "a switch that was turned on in a thawed grid costs nothing once damage has frozen it" {
+  tab = open_tab("/")
+  thaw(tab, 1)
+  tab.click("Written clues")
+  damaged = saved(tab).replace(`"sol"`, each(`"fa"`, `"do"`)).replace("by_ear", "by_nose")
+  tab.store(:local, "icicle-choir", damaged)
+  expect not tab.is_checked("Written clues") and tab.count(css(".tag b")) == 0
+  thaw(tab, 1)
+  expect look_up(tab, 1)[1] == "1. First Frost, thawed by ear"
+}
+
+test "the ending doesn't speak of a star that has been lost" {
+  tab = open_tab("/")
+  thaw(tab, 1)
+  tab.store(:local, "icicle-choir", saved(tab).replace("by_ear", "by_nose"))
+  expect player.coach(tab).starts_with("It thaws! ")
+  expect look_up(tab, 1)[0] == "0 of 36 thawed, 0 by ear"
+}
+
+test "the message can be dismissed even if nothing can be saved" {
+  tab = open_with(`{"last_song":99,"awards":[[1,"by_ear"]]}`)
+  tab.set_storage_full(true)
+  tab.click("Dismiss")
+  tune(tab, 1, 1, "do")
+  expect not tells_of_damage(tab) and look_up(tab, 1)[0] == "1 of 36 thawed, 1 by ear"
+}
+
+test "the message fits across a phone" {
+  tab = open_with(`{"last_song":99}`)
+  tab.resize(320, 568)
+  expect tells_of_damage(tab) and not tab.overflows_horizontally(css("html"))
+}
