@@ -48,6 +48,25 @@ test "a hint first points and then explains, and leaves the tuning to the player
   expect coach(tab).starts_with("You can work out the icicle in row 1, column 2.")
 }
 
+test "a hint reports the whistle's step at its own row" {
+  tab = open_tab("/")
+  player.open_song(tab, 2)
+  tune(tab, 1, 2, "mi")
+  tune(tab, 2, 1, "re")
+  tune(tab, 2, 2, "la")
+  for _ in 0..2 { tab.click("Hint") }
+  expect coach(tab)
+    == "Row 3's chord is do and re. This isn't do, since it's the same as the icicle above, which is re. So row 3, column 1 is re."
+}
+
+test "a hint reports the icicle below in its own column" {
+  tab = open_tab("/")
+  player.open_song(tab, 7)
+  for _ in 0..2 { tab.click("Hint") }
+  expect coach(tab)
+    == "Row 1's chord is mi, sol and la. This isn't sol, which the row sings elsewhere. This isn't la, since it's the same as the icicle below, which is do, re or mi. So row 1, column 3 is mi."
+}
+
 test "a hint's answer says which icicle it's for, since the player may have chosen another" {
   tab = open_tab("/")
   tab.click("Hint")
