@@ -89,6 +89,44 @@ test "a hint goes when it may no longer be true" {
   expect coach(tab).starts_with("Ring a bell")
 }
 
+test "an icicle that has been put right is no longer called out of tune" {
+  tab = open_tab("/")
+  tune(tab, 1, 1, "la")
+  tab.click("Hint")
+  expect coach(tab).starts_with("The icicle in row 1, column 1 is out of tune.")
+  player.press_note(tab, "mi")
+  expect coach(tab).starts_with("Ring a bell")
+}
+
+// A hint is about row 2, column 1 if that's wrong, and otherwise its reasons rest on it.
+test "either part of either kind of hint goes at every kind of change to the notes" {
+  tab = open_tab("/")
+  (note, other) = each(("re", "mi"), ("mi", "re"))
+  tune(tab, 3, 1, "sol")
+
+  // This leaves Undo and Redo each to swap one note for another.
+  for name in [other, note, other] { tune(tab, 2, 1, name) }
+  tab.click("Undo")
+  for _ in 0..each(1, 2) { tab.click("Hint") }
+  tab.click(icicle(2, 1))
+  expect tab.count(css(".tone-hint")) == 1
+
+  match each(0..8) {
+    0 => player.press_note(tab, other)
+    1 => player.press_note(tab, "do")
+    2 => tune(tab, 3, 1, "do")
+    3 => tune(tab, 1, 2, "la")
+    4 => tab.click("Clear")
+    5 => tab.click("Undo")
+    6 => tab.click("Redo")
+    else => tab.click("Start over")
+  }
+
+  expect tab.count(css(".tone-hint")) == 0
+  tab.click("Hint")
+  expect coach(tab).ends_with("Press Hint again for the answer.")
+}
+
 test "the ending only says that it was by ear if there was no hint" {
   tab = open_tab("/")
   tab.click("Hint")
