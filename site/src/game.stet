@@ -22,12 +22,8 @@ pub table Mode | label: Str {
 
 const save_key = "icicle-choir"
 
-live saved = storage.slot(
-  save_key,
-  Progress(),
-  from_text: salvage.read,
-  on.outside_change: forget_the_past(),
-)
+live saved =
+  storage.slot(save_key, Progress(), from_text: salvage.read, on.outside_change: forget_the_past())
 
 // Each tab keeps its own song open.
 pub var song = @saved.value.last_song

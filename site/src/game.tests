@@ -1,5 +1,5 @@
 // The answer to the first song is mi la, mi re, sol la, and the last la is its starting note.
-import test_tabs { css, open_blank_tab, open_tab, wait }
+import test_tabs { BrowserTab, css, open_blank_tab, open_tab, wait }
 import ./player { Ear, almost_thaw_first_song, drawn_notes, last_heard, thaw_first_song }
 import ./speaker { Speaker }
 
@@ -84,6 +84,61 @@ test "Undo and Redo go through the moves that changed something, including Start
   expect drawn_notes(tab) == "do - - - - la"
   tab.click("Redo")
   expect drawn_notes(tab) == "do re - - - la"
+}
+
+type Mark = note | pencil | chord | step
+
+// Makes a mark at an icicle, on its row's tag or on the step to it. Rows and columns count from 1.
+fn make_mark(tab: BrowserTab, mark: Mark, row: Int, column: Int) {
+  match mark {
+    :note => player.tune(tab, row, column, "re")
+    :pencil => {
+      tab.click("Pencil")
+      player.tune(tab, row, column, "do")
+      tab.click("Tune")
+    }
+    :chord => {
+      tab.click(css("#slate-{row - 1}"))
+      player.press_note(tab, "mi")
+    }
+    :step => tab.click(css("#step-{row - 1}-{column - 1}"))
+  }
+}
+
+// The grid's notes, and then its pencil notes, and then what's on its tags.
+fn drawn_marks(tab: BrowserTab) -> List<Text> {
+  [drawn_notes(tab)] + tab.texts(css(".ladder [data-note]")) + tab.texts(css(".tag b"))
+}
+
+test "Start over clears every mark without asking, and Undo brings them all back" {
+  tab = open_tab("/")
+  make_mark(tab, :note, 1, 1)
+  make_mark(tab, :pencil, 1, 2)
+  make_mark(tab, :chord, 1, 1)
+  make_mark(tab, :step, 2, 1)
+  marks: List<Text> = ["re - - - - la", "do", "mi", "higher"]
+  expect drawn_marks(tab) == marks
+  tab.click("Start over")
+  expect drawn_marks(tab) == ["- - - - - la"] and tab.count(css("dialog")) == 0
+  expect player.look_up(tab, 1)[1] == "1. First Frost, not begun"
+  tab.click("Undo")
+  expect drawn_marks(tab) == marks
+}
+
+test "Start over clears a lone mark of any kind for good, even one that written clues cover" {
+  tab = open_tab("/")
+  player.open_song(tab, 35)
+  blank = drawn_marks(tab)
+  make_mark(tab, each(Mark.all), 6, 3)
+  expect drawn_marks(tab) != blank
+  is_covered = each(false, true)
+  if is_covered { tab.click("Written clues") }
+  tab.click("Start over")
+  tab.reload()
+  expect tab.is_checked("Written clues") == is_covered
+  if is_covered { tab.click("Written clues") }
+  expect drawn_marks(tab) == blank
+  expect player.look_up(tab, 35)[1] == "35. Northern Lights, not begun"
 }
 
 test "Start over is no move if the only pencil note has been rubbed out" {
