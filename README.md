@@ -44,6 +44,16 @@ The owner has accepted these limits:
 - Help is given even when it can't be saved.
 - A reload opens the song that any tab chose last.
 
+Where the owner's rules don't say, a damaged save is read like this:
+
+- Text that isn't JSON, such as a save with a quote missing, counts as no save at all.
+- If a song's record of help can't be read, its work is kept and it can win its star, unless its
+  switch is on.
+- A song whose work is lost keeps its switch on only if it has help on record.
+- A song that's listed twice keeps its first work and its best award.
+- A name that a save doesn't have is skipped, with the message, since it may be a damaged one.
+- The message outlasts a reload, and dismissing it in one tab dismisses it in all.
+
 ## How to play
 
 - **Ring a bell** to hear a row's notes as one chord.
@@ -51,7 +61,7 @@ The owner has accepted these limits:
 - **Choose an icicle and press a note.** One in a scarf is a starting note, and is already in tune.
 - **Listen** sounds a note without placing it, and an ear plays your own row or column.
 - **Pencil** keeps candidates. The dashed tags keep what you think each chord and step is.
-- **Written clues** spells every clue out. **Hint** says where to look, and then why.
+- **Written clues** spells this song's clues out. **Hint** says where to look, and then why.
 
 The songbook has 36 songs, from 3 rows of 2 to 6 rows of 4. Your work on each is saved in the
 browser. "How to play" lists the keys.
@@ -88,13 +98,19 @@ For any saved progress:
   recorded as help, and a frozen song's clues aren't released for drawing until they're recorded as
   help. No attempt with help on record wins a star, and only freezing a thawed song again clears
   that record.
-- **A thaw with no help on record and Written clues off always wins the star.** Help that's taken in
-  one song is recorded against no other.
+- **A thaw with no help on record always wins the star.** Only a hint, or turning on Written clues in
+  a frozen song, puts help on record, and only against that song.
+- **A song's Written clues switch changes no other song.** It costs nothing on a thawed grid, and is
+  off after "Freeze it again".
+- **A thawed grid is frozen again only after a yes** to a question. Its words are only tested.
 - **No award is ever taken away or lowered,** and recording a move never changes a thawed grid.
 - **Only a move or "Freeze it again" changes a song's work.** Help and changing song never do.
 - **A move is never saved over work that its tab hasn't seen.** A tab that has missed a save drops
   that one move, and shows the newer work.
 - **A song that has never thawed counts as begun just when it has a note, a pencil note or a guess.**
+- **Of a damaged save, each song keeps the work, help and award that were read for it,** and gets no
+  others. Reading those parts out of the text is only tested.
+- **Text that can't be read whole is marked as damaged,** and only dismissing that clears the mark.
 
 ### Where the proofs stop
 
@@ -106,10 +122,12 @@ For any saved progress:
   and that nothing else is heard.
 - **At the saved progress.** The star's claims cover every method of `Progress`, including any
   that's added later. That the page passes them the open song, its puzzle and the work on the
-  screen, and keeps what they change, is only tested. So are Undo, Redo and "Start over".
-- **At the browser's storage.** Work, stars and the record of help can all be lost if a save fails
-  or can't be read, if the browser crashes, or if two tabs save within a few milliseconds. Anyone
-  can edit their own storage.
+  screen, and keeps what they change, is only tested. So are Undo, Redo, "Start over", drawing the
+  message about damage, and keeping the old text aside.
+- **At the browser's storage.** Work, stars and the record of help can all be lost if a save fails,
+  if their own part of it is damaged or the text is no longer JSON, if the browser crashes, or if two
+  tabs save within a few milliseconds. Only the latest damaged text is kept aside, and only if
+  there's room. Anyone can edit their own storage.
 - **At searching.** Claims are about calls that return. That composing a song or looking for a hint
   ever succeeds is only tested. The reasons in a hint's explanation are only tested too.
 - The claims about what the page calls rest on Stet's experimental model of a page.
@@ -122,6 +140,13 @@ For any saved progress:
   no guessing. A separate solver that tries everything agrees.
 - On the page, every bell, bird and written clue of every song matches its sheet (songs.tests).
 - In two tabs, a song wins its star just when no help was on a screen (stars.tests).
+- In every song, each reason in a hint agrees with a plain model of what a player can know, along
+  nine orders of tuning (reasons.tests). A hint goes at each kind of change to the notes.
+- "Start over" clears each kind of mark, and Undo brings them back.
+- Junk in one song's work, an award or the last song costs nothing else (salvage.tests), and the page
+  says so and keeps the old text (damage.tests).
+- The question before freezing: its focus, Escape, the keys, a double click and a second tab
+  (freezing.tests).
 - Each tune lasts under 15 seconds, and sings the rows and then the columns, each note in its place.
 - Page tests also cover the wording of hints, saving, Undo, the keys and the fit on phones,
   where each press of Hint has to show its icicle.
@@ -133,7 +158,6 @@ For any saved progress:
 
 ### Checked as it runs
 
-- Saved text that can't be read, or that names a song that isn't there, gives a fresh start.
 - A clue's row or column has to be in the grid, and a tune has to have 2 to 4 columns.
 
 Nothing checks that it sounds pleasant, and nobody has listened to it yet.
@@ -148,6 +172,8 @@ Nothing checks that it sounds pleasant, and nobody has listened to it yet.
   marked at once.
 - A song earns a star if it's thawed with no hints and no written clues. "Start over" doesn't forget
   help that was taken, but "Freeze it again" does. A thawed grid can't be changed until then.
+- A tab that has missed "Freeze it again" in another drops a press of Written clues, which would
+  cost a star though its grid looked thawed.
 - Undo goes back no further than the last reload, change of song or change from another tab.
 
 ## The code
@@ -156,7 +182,7 @@ The page is in site/src, and the script that listens to it is in test.
 
 | Part | Files |
 |-|-|
-| The rules | scale, clues, deduce, puzzle, songbook, board, hints, progress |
+| The rules | scale, clues, deduce, puzzle, songbook, board, hints, progress, salvage |
 | The music, as plain data | score, rehearsal, tune, waves |
 | The sound | speaker (a port, which tests listen at), synth, playback |
 | The state | game, keyboard |
@@ -165,4 +191,5 @@ The page is in site/src, and the script that listens to it is in test.
 It uses Stet's look, icons, dialog, tooltips, shortcuts and undo. It leaves out data_table and
 list_keys, since the grid is a game board with two directions and not a list of records; tabs, since
 the whole songbook fits in one dialog; and toasts, since messages belong beside the notes and have
-to stay while they're being followed.
+to stay while they're being followed. The one about a damaged save isn't a toast either, since that
+would sit over the notes on a phone until it's dismissed.
