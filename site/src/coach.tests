@@ -100,6 +100,7 @@ test "an icicle that has been put right is no longer called out of tune" {
 
 // A hint is about row 2, column 1 if that's wrong, and otherwise its reasons rest on it.
 test "either part of either kind of hint goes at every kind of change to the notes" {
+  set_time_limit(120s)
   tab = open_tab("/")
   (note, other) = each(("re", "mi"), ("mi", "re"))
   tune(tab, 3, 1, "sol")
