@@ -35,16 +35,7 @@ its award and its record of help where those can be read. An unreadable award, o
 that doesn't exist, is left out. If the last song doesn't exist, song 1 opens. Text that isn't a save
 at all gives a fresh start. In each case the page says "Some of your saved progress couldn't be
 read." until that's dismissed, and the old text is kept aside as "icicle-choir.unread". A first visit
-or a sound older save shows no message.
-
-The owner has accepted these limits:
-
-- A replay can win a star, since playing again is practice.
-- A browser's crash may lose the last moves.
-- Help is given even when it can't be saved.
-- A reload opens the song that any tab chose last.
-
-Where the owner's rules don't say, a damaged save is read like this:
+or a sound older save shows no message. In detail:
 
 - Text that isn't JSON, such as a save with a quote missing, counts as no save at all.
 - If a song's record of help can't be read, its work is kept and it can win its star, unless its
@@ -53,6 +44,57 @@ Where the owner's rules don't say, a damaged save is read like this:
 - A song that's listed twice keeps its first work and its best award.
 - A name that a save doesn't have is skipped, with the message, since it may be a damaged one.
 - The message outlasts a reload, and dismissing it in one tab dismisses it in all.
+
+**A tab that has missed "Freeze it again"** in another drops a press of Written clues, which would
+cost a star though its grid looked thawed.
+
+The owner has accepted these limits:
+
+- A replay can win a star, since playing again is practice.
+- A browser's crash may lose the last moves.
+- Help is given even when it can't be saved.
+- A reload opens the song that any tab chose last.
+
+## The practice room
+
+These must always hold:
+
+- Until Check is pressed, only the sound tells the answer. No word, light, count or screen reader's
+  label does.
+- An answer is called right exactly when it's the sound that played, and it changes that sound's
+  streak alone, once.
+- Practice never changes a song's work, help or star, and reveals none of its clues.
+
+**There are five lessons:** Notes (5 sounds), Whistles (3), Two-note chords (10), Three-note chords
+(10) and Four-note chords (5). Each sound is exactly what a note, a bird or a bell makes in a song.
+"Practice" opens the room, with the focus on the lesson for the open song's chords.
+
+**A round is ten questions from one lesson.** Each plays once by itself, and "Play it again" is free.
+Pressing a note or a whistle sounds it, and picks or unpicks it. In Notes and Whistles a new pick
+replaces the old. "Check" works only with one pick, or for a chord, as many as it has notes.
+
+**After Check** it says "Right" or "Not quite" and names the sound, with a wrong chord's missed and
+extra notes. "Hear yours" plays the answer given, and "One at a time" plays and lights a chord's true
+notes from low to high. Notes still sound, but the answer can't change. The round ends with its score
+and each missed sound, listed once and playable, and offers another round.
+
+**Each sound has a streak,** from 0 to 3. A right answer adds one, up to 3, where the sound is known,
+and a wrong one makes it 0. Each lesson shows how many are known, and outside a round, its sounds and
+their streaks. The songbook shows the matching chord lesson's count beside each group of songs.
+"Forget my practice" asks first, and clears only the streaks.
+
+**Weak sounds come most often.** Each question is drawn afresh, with weights of 8, 6, 4 and 1 for
+streaks of 0, 1, 2 and 3. A sound may come twice running, and a reload doesn't repeat the series.
+
+**Streaks are saved at each Check** and shared by all tabs, and one tab's answer never erases
+another's. Leaving or reloading ends the round, and an unchecked question counts for nothing. An
+older save starts at 0, with no message. An unreadable streak becomes 0, with the usual message, and
+costs nothing else. Damage to a song costs no streak.
+
+**Opening or leaving the room stops whatever is playing.** The song's keys do nothing meanwhile, and
+it's found as it was left, with its Undo and any hint. The room works by keys alone: 1 to 5 pick
+notes, 1 to 3 pick whistles, C plays again, and Escape leaves. A question and its verdict fit a 360
+by 640 phone without scrolling.
 
 ## How to play
 
@@ -172,8 +214,6 @@ Nothing checks that it sounds pleasant, and nobody has listened to it yet.
   marked at once.
 - A song earns a star if it's thawed with no hints and no written clues. "Start over" doesn't forget
   help that was taken, but "Freeze it again" does. A thawed grid can't be changed until then.
-- A tab that has missed "Freeze it again" in another drops a press of Written clues, which would
-  cost a star though its grid looked thawed.
 - Undo goes back no further than the last reload, change of song or change from another tab.
 
 ## The code
