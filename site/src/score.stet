@@ -6,8 +6,9 @@ import ./scale { Note, Step, step_between }
 // Pitches are in cents above do.
 pub type Sound = chime(cents: Int) | slide(from: Int, to: Int)
 
-// Whoever is shown making a sound. A bird whistles the step that leads down to a spot.
-pub type Singer = icicle(Spot) | bar(Note) | bell(row: Size) | bird(Spot)
+// Whoever is shown making a sound. A bird whistles the step that leads down to a spot, and the
+// teacher asks the practice room's questions.
+pub type Singer = icicle(Spot) | bar(Note) | bell(row: Size) | bird(Spot) | teacher
 
 // All of a beat's sounds start at the same instant.
 pub data Beat { sounds: List<Sound>, singers: List<Singer>, length: Duration }
@@ -26,13 +27,17 @@ pub fn solo(note: Note, singer: Singer) -> Beat {
   Beat { sounds: [chime_of(note)], singers: [singer], length: 600ms }
 }
 
+pub fn chord(notes: [Note], singer: Singer) -> Beat {
+  Beat { sounds: notes.map(chime_of), singers: [singer], length: 1400ms }
+}
+
 pub fn chord_score(clues: Clues, row: Size) -> Score {
   require row < clues.rows()
   claim result.size == 1 and result[0].sounds.size == clues.chords[row].size
   claim every i, note in clues.chords[row] { result[0].sounds[i] == :chime(note.cents) }
   claim result[0].singers == [:bell(row)]
 
-  [Beat { sounds: clues.chords[row].map(chime_of), singers: [:bell(row)], length: 1400ms }]
+  [chord(clues.chords[row], :bell(row))]
 }
 
 // At least a semitone from every note of the scale, in any octave.
@@ -58,6 +63,10 @@ fn slide_for(step: Step) -> Sound {
   }
 }
 
+pub fn whistle(step: Step, singer: Singer) -> Beat {
+  Beat { sounds: [slide_for(step)], singers: [singer], length: 850ms }
+}
+
 pub fn whistle_score(clues: Clues, column: Size) -> Score {
   require column < clues.columns()
   claim result.size == clues.contours[column].size
@@ -65,11 +74,7 @@ pub fn whistle_score(clues: Clues, column: Size) -> Score {
   claim every i, beat in result { beat.singers == [:bird(Spot { row: i + 1, column })] }
 
   steps = clues.contours[column]
-  List.filled_by(steps.size, i => Beat {
-    sounds: [slide_for(steps[i])],
-    singers: [:bird(Spot { row: i + 1, column })],
-    length: 850ms,
-  })
+  List.filled_by(steps.size, i => whistle(steps[i], :bird(Spot { row: i + 1, column })))
 }
 
 pub fn sample_whistle(step: Step) -> Score {
