@@ -1,0 +1,70 @@
+// How well the player knows each sound, and so how often it's asked.
+import json { Json }
+import ./lessons { Drill, Lesson }
+import ./round { Verdict }
+
+// A sound is known once it has had this many right answers running.
+pub const known = 3
+
+pub type Streak = Int where 0 <= it <= known
+
+pub type Streaks { pub readonly streaks: Map<Drill, Streak> = Map() }
+
+pub Streaks is Json
+
+pub fn Streaks.new() -> Streaks { Streaks {} }
+
+pub fn Streaks.get(self, drill: Drill) -> Streak { @streaks.get(drill) else 0 }
+
+pub fn Streaks.record(edit self, verdict: Verdict) {
+  spec before = (old self).get(verdict.asked)
+  claim @get(verdict.asked)
+    == if not verdict.is_right() { 0 } else if before == 3 { 3 } else { before + 1 }
+  claim every other: Drill {
+    other == verdict.asked or @get(other) == (old self).get(other)
+  }
+
+  @streaks[verdict.asked] = if verdict.is_right() { min(@get(verdict.asked) + 1, known) } else { 0 }
+}
+
+pub fn Streaks.forget(edit self) {
+  claim every drill: Drill { @get(drill) == 0 }
+
+  @streaks = Map()
+}
+
+// As in "3 of 10 known".
+pub fn Streaks.tally(self, lesson: Lesson) -> Text {
+  drills = lesson.drills()
+  "{drills.count(drill => @get(drill) == known)} of {drills.size} known"
+}
+
+table weight(streak: Streak) -> Size {
+  0 => 8
+  1 => 6
+  2 => 4
+  3 => 1
+}
+
+// A question is one of these tickets, drawn at random. Weak sounds have the most.
+pub fn Streaks.tickets(self, lesson: Lesson) -> List<Drill> {
+  claim every drill: Drill {
+    result.count(ticket => ticket == drill)
+      == if drill.lesson == lesson { [8, 6, 4, 1][@get(drill)] } else { 0 }
+  }
+
+  // No sound is ever ruled out, however well it's known.
+  claim every drill: Drill { result.has(drill) == (drill.lesson == lesson) }
+
+  var tickets = List<Drill>()
+  for at, drill in Drill.all {
+    invariant every other: Drill {
+      tickets.count(ticket => ticket == other)
+        == if Int(other) < at and other.lesson == lesson { weight(@get(other)) } else { 0 }
+    }
+
+    if drill.lesson == lesson { tickets.grow_by(weight(@get(drill)), drill) }
+  }
+
+  tickets
+}
