@@ -132,6 +132,12 @@ h2 {
   }
 }
 
+/* This keeps the top bar to one row on the narrowest phones. */
+@media (max-width: 22rem) {
+  header { column-gap: 0; }
+  h1 { font-size: 1rem; }
+}
+
 /* A phone on its side has no height to spare, so the desk goes back beside the grid. */
 @media (max-width: 60rem) and (orientation: landscape) {
   main { grid-template: "title title" auto "stage desk" 1fr / minmax(0, 1fr) 17rem; column-gap: 0; }

@@ -10,7 +10,10 @@ import ./grid { Grid }
 import ./help { Help }
 import ./hints
 import ./keyboard
+import ./lessons
+import ./practice
 import ./progress
+import ./room { Room }
 import ./scenery { Scenery }
 import ./songbook
 import ./speaker { Speaker }
@@ -46,6 +49,7 @@ view Page() {
     </main>
     if @overlay == some(:songbook) { <Contents on.close={@overlay = none}/> }
     if @overlay == some(:help) { <Help on.close={@overlay = none}/> }
+    if practice.is_open { <Room suggested={lessons.for_choir(songbook.choir_of(game.song))}/> }
     <dialog.ConfirmDialog/>
     <tooltips.Tooltips/>
   </div>
@@ -63,6 +67,9 @@ view TopBar() {
       />
       "Written clues"
     </label>
+    <button class="ghost" aria-label="Practice" on.click={practice.open()}>
+      <Icon name={icons.graduation_cap}/><span class="wide-only">"Practice"</span>
+    </button>
     <button class="ghost" aria-label="Songbook" on.click={@overlay = :songbook}>
       <Icon name={icons.book_open}/><span class="wide-only">"Songbook"</span>
     </button>

@@ -1,5 +1,7 @@
 // The bells and the birds, which give the clues. They move in the same way whatever a clue says.
 import ./game
+import ./icicle { Icicle }
+import ./lessons { Lesson }
 import ./playback
 
 fn warning(is_unmatched: Bool) -> Text {
@@ -32,6 +34,15 @@ pub view Bird(column: Size) {
   >
     <BirdPicture/>
   </button>
+}
+
+// A lesson's icicle is one with no note, since a color or a length would give a question away.
+pub view LessonPicture(lesson: Lesson) {
+  match lesson {
+    :notes => <Icicle note={none}/>
+    :whistles => <BirdPicture/>
+    else => <BellPicture/>
+  }
 }
 
 pub view BellPicture() {

@@ -22,7 +22,10 @@ pub action perform(score: Score) {
   @in_score = []
 }
 
-pub fn silence() { perform([]) }
+pub fn silence() {
+  perform([])
+  @soloist = none
+}
 
 // A single note rings over everything else, so that it can be tried against a chord.
 pub action ring(note: Note, singer: Singer) {

@@ -1,0 +1,66 @@
+// The practice room, which covers the song and leaves it as it was.
+import icons { Icon }
+import widgets/dialog
+import ./callers { LessonPicture }
+import ./lessons { Drill, Lesson }
+import ./practice
+import ./streaks
+
+pub view Room(suggested: Lesson) {
+  <dialog.Dialog class="room" aria-label="Practice room" on.close={practice.leave()}>
+    <header>
+      <h2>"Practice"</h2>
+      <button class="ghost icon" aria-label="Close" on.click={practice.leave()}>
+        <Icon name={icons.x}/>
+      </button>
+    </header>
+    <Timetable suggested={suggested}/>
+  </dialog.Dialog>
+}
+
+view Timetable(suggested: Lesson) {
+  <div class="timetable">
+    <p>
+      "Choose a lesson for ten questions, or press a sound to hear it. Get a sound right three times running, and it's known."
+    </p>
+    for lesson in Lesson.all {
+      <section>
+        <button id="lesson-{lesson.name}" class="plain lesson" autofocus={lesson == suggested}>
+          <span class="picture"><LessonPicture lesson={lesson}/></span>
+          <b>{lesson.label}</b>
+          <small>{practice.learned.tally(lesson)}</small>
+          <Icon name={icons.arrow_right}/>
+        </button>
+        <Sounds drills={lesson.drills()}/>
+      </section>
+    }
+  </div>
+}
+
+view Sounds(drills: List<Drill>) {
+  <ul class="sounds">
+    for drill in drills {
+      streak = practice.learned.get(drill)
+      <li>
+        <button
+          id="sound-{drill.name}"
+          class="plain sound"
+          aria-label="Hear {lessons.names(drill.answer)}, streak {streak} of {streaks.known}"
+          on.click={practice.hear(drill.answer)}
+        >
+          <span>
+            for i, choice in drill.answer key i {
+              match choice {
+                :note(note) => <b data-note={note.name}>{note.name}</b>
+                :whistle(step) => <b>{step.name}</b>
+              }
+            }
+          </span>
+          <span>
+            for pip in 0..streaks.known { <i class.won={pip < streak}></i> }
+          </span>
+        </button>
+      </li>
+    }
+  </ul>
+}
