@@ -7,6 +7,7 @@ import ./contents { Contents }
 import ./controls
 import ./game
 import ./grid { Grid }
+import ./hat { Chance, Hat }
 import ./help { Help }
 import ./hints
 import ./keyboard
@@ -19,7 +20,7 @@ import ./songbook
 import ./speaker { Speaker }
 import ./synth { Synth }
 
-with Speaker = Synth {}
+with Speaker = Synth {}, Hat = Chance {}
 
 // No part of the page can get a hint without its being counted as help.
 claim never uses hints.hint_for except [progress.Progress.take_hint]
@@ -49,7 +50,7 @@ view Page() {
     </main>
     if @overlay == some(:songbook) { <Contents on.close={@overlay = none}/> }
     if @overlay == some(:help) { <Help on.close={@overlay = none}/> }
-    if practice.is_open { <Room suggested={lessons.for_choir(songbook.choir_of(game.song))}/> }
+    if practice.stage is not :closed { <Room/> }
     <dialog.ConfirmDialog/>
     <tooltips.Tooltips/>
   </div>
@@ -67,7 +68,7 @@ view TopBar() {
       />
       "Written clues"
     </label>
-    <button class="ghost" aria-label="Practice" on.click={practice.open()}>
+    <button class="ghost" aria-label="Practice" on.click={practice.show_lessons(lessons.for_choir(songbook.choir_of(game.song)))}>
       <Icon name={icons.graduation_cap}/><span class="wide-only">"Practice"</span>
     </button>
     <button class="ghost" aria-label="Songbook" on.click={@overlay = :songbook}>
@@ -89,7 +90,7 @@ view DamageNotice() {
 view Desk() {
   <div class="desk">
     <Coach/>
-    <controls.Notes/>
+    <controls.Notes on.press={game.press(value)}/>
     <div class="drawer">
       if game.is_thawed {
         <controls.Encore on.browse={@overlay = :songbook}/>

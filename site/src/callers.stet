@@ -36,6 +36,13 @@ pub view Bird(column: Size) {
   </button>
 }
 
+// Asks the practice room's question.
+pub view Teacher(lesson: Lesson, ...button) {
+  <button class="plain teacher" class.calling={playback.singers.has(:teacher)} ...>
+    <LessonPicture lesson={lesson}/>"Play it again"
+  </button>
+}
+
 // A lesson's icicle is one with no note, since a color or a length would give a question away.
 pub view LessonPicture(lesson: Lesson) {
   match lesson {

@@ -6,14 +6,16 @@ import ./playback
 import ./scale { Note }
 import ./songbook { Song }
 
-pub view Notes() {
+// Only the practice room has picks.
+pub view Notes(on.press: Note, picked: List<Note>? = none) {
   <div class="notes" role="group" aria-label="Notes, from low to high">
     for note in Note.all {
       <button
         class="plain note"
         data-note={note.name}
         style.--rank={Int(note)}
-        on.click={game.press(note)}
+        aria-pressed={picked.map(notes => notes.has(note))}
+        on.click={on.press(note)}
         class.ringing={playback.singers.has(:bar(note))}
       >
         {note.name}

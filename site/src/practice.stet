@@ -1,8 +1,13 @@
 // The practice room's saved streaks, and the round that's being played.
 import storage
-import ./lessons { Choice }
+import ./hat { Hat }
+import ./lessons { Choice, Drill, Lesson }
 import ./playback
+import ./round { Round, question_count }
 import ./streaks { Streaks }
+import ./score
+
+pub type Stage = closed | choosing(suggested: Lesson) | asking(Round) | over(Round)
 
 // Streaks are saved apart from the songs, so that neither can damage the other, and so that an
 // answer in one tab doesn't cost another its Undo.
@@ -11,16 +16,51 @@ const save_key = "icicle-choir-practice"
 live saved = storage.slot(save_key, Streaks())
 
 pub live learned = @saved.value
-pub var is_open = false
+pub var stage = Stage.closed
 
-pub fn open() {
+fn go_to(wanted: Stage) {
   playback.silence()
-  @is_open = true
+  @stage = wanted
 }
 
-pub fn leave() {
-  playback.silence()
-  @is_open = false
-}
+pub fn show_lessons(suggested: Lesson) { go_to(:choosing(suggested)) }
+pub fn leave() { go_to(:closed) }
 
 pub fn hear(answer: [Choice]) { playback.perform(lessons.score_for(answer)) }
+
+fn draw(lesson: Lesson) -> Drill { Hat.draw(@learned.tickets(lesson)) }
+
+pub fn begin(lesson: Lesson) {
+  go_to(:asking(Round(draw(lesson))))
+  play_question()
+}
+
+pub fn play_question() {
+  if @stage is :asking(current) { playback.perform(current.question()) }
+}
+
+pub fn press(choice: Choice) {
+  if edit @stage is :asking(current) { current.press(choice) }
+  match choice {
+    :note(note) => playback.ring(note, :bar(note))
+    :whistle(step) => playback.perform(score.sample_whistle(step))
+  }
+}
+
+pub fn check() {
+  :asking(current) = edit @stage else return
+  verdict = current.check() else return
+  @saved.change(it => it.record(verdict))
+}
+
+pub fn play_one_at_a_time(drill: Drill) { playback.perform(lessons.one_at_a_time(drill)) }
+
+pub fn next() {
+  :asking(current) = @stage else return
+  if current.verdict() is none { return }
+  if current.number == question_count { return go_to(:over(current)) }
+  var following = copy current
+  following.ask(draw(current.lesson()))
+  go_to(:asking(following))
+  play_question()
+}

@@ -1,5 +1,6 @@
 // Steps that the practice room's tests share.
 import test_tabs { BrowserTab, css, open_blank_tab }
+import ./hat { Hat }
 import ./lessons { Drill, Lesson }
 
 pub const save_key = "icicle-choir-practice"
@@ -24,3 +25,37 @@ pub fn drawn_streaks(tab: BrowserTab) -> List<(Drill, Int)> {
     .map(drill => (drill, tab.count(css("#sound-{drill.name} .won"))))
     .filter(((_, streak)) => streak > 0)
 }
+
+// This stands in for chance. Tests say what's asked, and read the tickets that it was given.
+pub data RiggedHat {}
+
+pub RiggedHat is Hat {
+  fn draw(self, tickets: List<Drill>) -> Drill { tickets[0] }
+}
+
+// Begins a round, from the song or from the list of lessons.
+pub fn begin(tab: BrowserTab, first: Drill) {
+  if not is_in_room(tab) { tab.click("Practice") }
+  Hat.draw.answer_next(first)
+  tab.click(lesson_button(first.lesson))
+}
+
+pub fn go_on(tab: BrowserTab, next: Drill) {
+  Hat.draw.answer_next(next)
+  tab.click("Next")
+}
+
+// Presses each of the notes or whistles, as in "do mi".
+pub fn pick(tab: BrowserTab, names: Str) {
+  for name in names.split(' ') { tab.click(css(".question [aria-pressed]", text: name)) }
+}
+
+pub fn answer(tab: BrowserTab, given: Drill) {
+  pick(tab, given.name.replace("_", " "))
+  tab.click("Check")
+}
+
+pub fn picked(tab: BrowserTab) -> List<Text> { tab.texts(css(".question [aria-pressed=true]")) }
+pub fn lit(tab: BrowserTab) -> List<Text> { tab.texts(css(".room .ringing")) }
+pub fn verdict(tab: BrowserTab) -> List<Text> { tab.texts(css("#verdict > *")) }
+pub fn heading(tab: BrowserTab) -> List<Text> { tab.texts(css(".question hgroup > *")) }

@@ -21,9 +21,9 @@
   padding: 0.5rem var(--gutter);
 }
 
-h2 { margin: 0; }
+h2 { margin: 0 auto 0 0; }
 
-.timetable {
+.floor {
   flex: 1;
   margin: 0;
   padding: 0.25rem var(--gutter) 1rem;
@@ -51,6 +51,17 @@ section { margin-top: 0.9rem; }
 .lesson:focus { outline: 2px solid var(--gold); outline-offset: 0; }
 .lesson small { color: var(--frost); }
 .picture { height: 2.25rem; }
+
+.summary {
+  display: grid;
+  justify-items: center;
+  gap: 1rem;
+  padding-top: 10dvh;
+  text-align: center;
+}
+
+.summary .sounds { justify-content: center; }
+h3 { margin: 0; font-family: var(--font-heading); font-size: 1.7rem; font-weight: 400; }
 
 .sounds {
   display: flex;

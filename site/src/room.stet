@@ -4,17 +4,31 @@ import widgets/dialog
 import ./callers { LessonPicture }
 import ./lessons { Drill, Lesson }
 import ./practice
+import ./question { Question }
+import ./round { Round, question_count }
 import ./streaks
 
-pub view Room(suggested: Lesson) {
+pub view Room() {
   <dialog.Dialog class="room" aria-label="Practice room" on.close={practice.leave()}>
     <header>
       <h2>"Practice"</h2>
+      if practice.stage is :asking(current) | :over(current) {
+        <button class="ghost" on.click={practice.show_lessons(current.lesson())}>
+          <Icon name={icons.arrow_left}/>"Lessons"
+        </button>
+      }
       <button class="ghost icon" aria-label="Close" on.click={practice.leave()}>
         <Icon name={icons.x}/>
       </button>
     </header>
-    <Timetable suggested={suggested}/>
+    <div class="floor">
+      match practice.stage {
+        :closed => {}
+        :choosing(suggested) => <Timetable suggested={suggested}/>
+        :asking(current) => <Question current={current}/>
+        :over(finished) => <Summary finished={finished}/>
+      }
+    </div>
   </dialog.Dialog>
 }
 
@@ -25,7 +39,12 @@ view Timetable(suggested: Lesson) {
     </p>
     for lesson in Lesson.all {
       <section>
-        <button id="lesson-{lesson.name}" class="plain lesson" autofocus={lesson == suggested}>
+        <button
+          id="lesson-{lesson.name}"
+          class="plain lesson"
+          autofocus={lesson == suggested}
+          on.click={practice.begin(lesson)}
+        >
           <span class="picture"><LessonPicture lesson={lesson}/></span>
           <b>{lesson.label}</b>
           <small>{practice.learned.tally(lesson)}</small>
@@ -34,6 +53,29 @@ view Timetable(suggested: Lesson) {
         <Sounds drills={lesson.drills()}/>
       </section>
     }
+  </div>
+}
+
+view Summary(finished: Round) {
+  live lesson = finished.lesson()
+  live missed = finished.missed_drills()
+
+  <div class="summary">
+    <div id="summary" class="stack">
+      <h3>"You got {finished.right_count()} of {question_count} right"</h3>
+      <p>"{@lesson.label}: {practice.learned.tally(@lesson)}"</p>
+      <p>
+        if @missed.is_empty() {
+          "You didn't miss a sound."
+        } else {
+          "Listen again to what you missed:"
+        }
+      </p>
+    </div>
+    if not @missed.is_empty() { <Sounds drills={@missed}/> }
+    <button class="primary" aria-describedby="summary" autofocus on.click={practice.begin(@lesson)}>
+      "Another round"
+    </button>
   </div>
 }
 

@@ -55,5 +55,5 @@ test "the top bar is one row on a phone, and the room fits across it" {
   title = tab.bounding_box(css("h1"))
   expect tab.bounding_box("How to play").y < title.y + title.height
   tab.click("Practice")
-  expect not tab.overflows_horizontally(css(".timetable"))
+  expect not tab.overflows_horizontally(css(".floor"))
 }

@@ -31,7 +31,7 @@ pub view Slate(row: Size) {
   </button>
 }
 
-table icon_for(step: Step) -> icons.Drawing {
+pub table icon_for(step: Step) -> icons.Drawing {
   :higher => icons.move_up_right
   :lower  => icons.move_down_right
   :same   => icons.move_right

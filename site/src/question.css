@@ -1,0 +1,40 @@
+/* The verdict and its buttons have their room from the start, so nothing moves at Check. */
+.question {
+  display: grid;
+  grid-template-rows: auto minmax(5.5rem, 11rem) minmax(5rem, auto) 2.5rem auto auto;
+  gap: 1rem;
+  max-width: 28rem;
+  max-height: 100%;
+  margin-inline: auto;
+  text-align: center;
+}
+
+hgroup { margin: 0; }
+h3 { margin: 0; font-size: 1.2rem; }
+p { margin: 0; }
+hgroup p { color: var(--frost); font-size: 0.85rem; }
+
+#verdict { align-self: center; }
+
+strong {
+  color: var(--alarm);
+  font-family: var(--font-heading);
+  font-size: 1.4rem;
+  line-height: 1.2;
+}
+
+.right { color: var(--gold); }
+
+.replays,
+.whistles,
+.onward {
+  display: grid;
+  grid-auto-flow: column;
+  grid-auto-columns: 1fr;
+  gap: 0.5rem;
+}
+
+.replays button { height: 2.5rem; }
+.onward button { height: 2.75rem; }
+.whistles button { height: 3.9rem; font-size: 1rem; }
+.whistles [aria-pressed="true"] { background: var(--snow); color: var(--ink); }

@@ -1,0 +1,105 @@
+// One question of a round, and its verdict.
+import icons { Icon }
+import ./callers { Teacher }
+import ./controls
+import ./lessons { Lesson }
+import ./practice
+import ./round { Round, Verdict, question_count }
+import ./scale { Step }
+import ./tags
+
+pub view Question(current: Round) {
+  live lesson = current.lesson()
+  live is_checked = current.verdict() is not none
+
+  <div class="question">
+    <hgroup>
+      <h3>"Question {current.number} of {question_count}"</h3>
+      <p>"{@lesson.label}: {practice.learned.tally(@lesson)}"</p>
+    </hgroup>
+    <Teacher lesson={@lesson} on.click={practice.play_question()}/>
+    <div id="verdict" role="status">
+      if current.verdict() is some(verdict) {
+        <strong class.right={verdict.is_right()}>
+          if verdict.is_right() { "Right" } else { "Not quite" }
+        </strong>
+        for line in explanation(verdict) { <p>{line}</p> }
+      } else {
+        <p>{instruction(@lesson)}</p>
+      }
+    </div>
+    <div class="replays">
+      if current.verdict() is some(verdict) {
+        <button on.click={practice.hear(verdict.given)}>
+          <Icon name={icons.ear}/>"Hear yours"
+        </button>
+        if @lesson.has_chords() {
+          <button on.click={practice.play_one_at_a_time(verdict.asked)}>
+            <Icon name={icons.music}/>"One at a time"
+          </button>
+        }
+      }
+    </div>
+    if @lesson == :whistles {
+      <Whistles current={current}/>
+    } else {
+      <controls.Notes
+        picked={lessons.notes_in(current.picks)}
+        on.press={practice.press(:note(value))}
+      />
+    }
+    <div class="onward">
+      // Check holds the focus even while it doesn't work, so that Enter is all it takes to go on.
+      <button
+        class.primary={not @is_checked}
+        aria-disabled={not current.can_check()}
+        autofocus={not @is_checked}
+        on.click={practice.check()}
+      >
+        "Check"
+      </button>
+      <button
+        class.primary={@is_checked}
+        disabled={not @is_checked}
+        autofocus={@is_checked}
+        on.click={practice.next()}
+      >
+        "Next"<Icon name={icons.arrow_right}/>
+      </button>
+    </div>
+  </div>
+}
+
+view Whistles(current: Round) {
+  <div class="whistles" role="group" aria-label="Whistles">
+    for step in Step.all {
+      <button
+        aria-pressed={current.picks.has(:whistle(step))}
+        on.click={practice.press(:whistle(step))}
+      >
+        <Icon name={tags.icon_for(step)}/>{step.name}
+      </button>
+    }
+  </div>
+}
+
+fn instruction(lesson: Lesson) -> Text {
+  match lesson {
+    :notes => "Pick the note that you hear."
+    :whistles => "Pick the way that the whistle goes."
+    else => "Pick the {lesson.picks_needed} notes that you hear."
+  }
+}
+
+fn explanation(verdict: Verdict) -> List<Text> {
+  name = lessons.names(verdict.asked.answer)
+  match verdict.asked.lesson {
+    :notes => ["The note was {name}."]
+    :whistles => ["The whistle was {if verdict.asked == :same { "the same" } else { name }}."]
+    _ if verdict.is_right() => ["The chord was {name}."]
+    else => [
+      "The chord was {name}.",
+      "Missed: {lessons.names(verdict.missed())}. Extra: {lessons.names(verdict.extra())}.",
+    ]
+  }
+}
