@@ -3,6 +3,7 @@ import widgets/shortcuts { Command, Keys }
 import ./board { Place }
 import ./clues { Spot }
 import ./game { Mode }
+import ./practice
 import ./scale { Note }
 
 pub type Action =
@@ -19,7 +20,7 @@ pub type Action =
   | undo
   | redo
 
-fn command(keys: Keys, label: Str, id: Action) -> Command<Action> { Command { id, label, keys } }
+fn command<T>(keys: Keys, label: Str, take id: T) -> Command<T> { Command { id, label, keys } }
 
 pub const commands: List<Command<Action>> = [
   command("1", "do", :press(:do)),
@@ -46,9 +47,37 @@ pub const commands: List<Command<Action>> = [
   command("mod+shift+z", "Redo", :redo),
 ]
 
+// A choice is a note or a whistle, counted from the left.
+pub type PracticeAction = choose(Size) | play_again | leave
+
+pub const practice_commands: List<Command<PracticeAction>> = [
+  command("1", "do, or higher", :choose(0)),
+  command("2", "re, or lower", :choose(1)),
+  command("3", "mi, or same", :choose(2)),
+  command("4", "sol", :choose(3)),
+  command("5", "la", :choose(4)),
+  command("c", "Play it again", :play_again),
+  command("escape", "Leave the room", :leave),
+]
+
 var listener = shortcuts.Listener()
 
+pub fn handle_in_practice(event: KeyEvent) {
+  action = @listener.press(event, practice_commands) else return
+  if event.repeat { return }
+  match action {
+    :choose(position) => if practice.stage is :asking(current)
+        and current.lesson().choices().get(position) is some(choice) {
+      practice.press(choice)
+    }
+    :play_again => practice.play_question()
+    :leave => practice.leave()
+  }
+}
+
 pub fn handle(event: KeyEvent) {
+  // The room keeps its keys to itself, but a browser may have let the focus fall out of it.
+  if practice.stage is not :closed { return }
   action = @listener.press(event, commands) else return
 
   // A key that's held down would otherwise hammer a note, or run through both parts of a hint.

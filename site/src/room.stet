@@ -2,6 +2,7 @@
 import icons { Icon }
 import widgets/dialog
 import ./callers { LessonPicture }
+import ./keyboard
 import ./lessons { Drill, Lesson }
 import ./practice
 import ./question { Question }
@@ -9,7 +10,7 @@ import ./round { Round, question_count }
 import ./streaks
 
 pub view Room() {
-  <dialog.Dialog class="room" aria-label="Practice room" on.close={practice.leave()}>
+  <dialog.Dialog class="room" aria-label="Practice room" on.close={practice.leave()} on.keydown={keyboard.handle_in_practice(event)}>
     <header>
       <h2>"Practice"</h2>
       if practice.stage is :asking(current) | :over(current) {
