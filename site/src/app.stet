@@ -18,6 +18,7 @@ import ./room { Room }
 import ./scenery { Scenery }
 import ./songbook
 import ./speaker { Speaker }
+import ./streaks
 import ./synth { Synth }
 
 with Speaker = Synth {}, Hat = Chance {}
@@ -28,6 +29,10 @@ claim never uses hints.hint_for except [progress.Progress.take_hint]
 // Nor can any part freeze a finished grid again before the player has agreed.
 claim before game.refreeze() { dialog.confirm returned true }
 claim never uses progress.Progress.refreeze except [game.refreeze]
+
+// Or forget the player's practice.
+claim before practice.forget() { dialog.confirm returned true }
+claim never uses streaks.Streaks.forget except [practice.forget]
 
 type Overlay = songbook | help
 

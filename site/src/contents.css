@@ -1,6 +1,9 @@
 .contents { width: min(50rem, 100vw - 1.5rem); max-width: none; }
 
 h3 {
+  display: flex;
+  flex-wrap: wrap;
+  align-items: baseline;
   margin: 1.1rem 0 0.4rem;
   font-size: 1rem;
 }
@@ -10,6 +13,9 @@ h3 small {
   color: var(--frost);
   font-weight: 400;
 }
+
+.practiced { margin-inline-start: auto; }
+.practiced :global(svg) { margin-inline-end: 0.3rem; }
 
 ul {
   display: grid;

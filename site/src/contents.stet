@@ -2,6 +2,8 @@
 import icons { Icon }
 import widgets/dialog
 import ./game
+import ./lessons
+import ./practice
 import ./progress { Standing }
 import ./songbook { Choir, Song }
 
@@ -21,7 +23,14 @@ pub view Contents(on.close) {
       </button>
     </header>
     for choir in Choir.all {
-      <h3>{choir.label}<small>"{choir.rows} chords of {choir.columns} notes"</small></h3>
+      lesson = lessons.for_choir(choir)
+      <h3>
+        {choir.label}<small>"{choir.rows} chords of {choir.columns} notes"</small>
+        <small class="practiced">
+          <Icon name={icons.graduation_cap}/><span class="sr-only">"{lesson.label}: "</span>
+          <span class="known">{practice.learned.tally(lesson)}</span>
+        </small>
+      </h3>
       <ul>
         for song in songbook.songs_for(choir) {
           <Entry

@@ -26,6 +26,8 @@ fn go_to(wanted: Stage) {
 pub fn show_lessons(suggested: Lesson) { go_to(:choosing(suggested)) }
 pub fn leave() { go_to(:closed) }
 
+pub fn forget() { @saved.change(it => it.forget()) }
+
 pub fn hear(answer: [Choice]) { playback.perform(lessons.score_for(answer)) }
 
 fn draw(lesson: Lesson) -> Drill { Hat.draw(@learned.tickets(lesson)) }

@@ -52,6 +52,8 @@ section { margin-top: 0.9rem; }
 .lesson small { color: var(--frost); }
 .picture { height: 2.25rem; }
 
+.forget { margin-top: 1rem; }
+
 .summary {
   display: grid;
   justify-items: center;

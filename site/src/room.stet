@@ -33,6 +33,19 @@ pub view Room() {
   </dialog.Dialog>
 }
 
+action ask_to_forget() {
+  skip if running
+
+  is_agreed = await dialog.confirm(
+    "Forget your practice?",
+    detail: "Every streak goes back to 0. Your songs and stars are kept.",
+    accept: "Forget it",
+    decline: "Keep it",
+    is_destructive: true,
+  )
+  if is_agreed { practice.forget() }
+}
+
 view Timetable(suggested: Lesson) {
   <div class="timetable">
     <p>
@@ -54,6 +67,9 @@ view Timetable(suggested: Lesson) {
         <Sounds drills={lesson.drills()}/>
       </section>
     }
+    <button class="ghost forget" on.click={ask_to_forget()}>
+      <Icon name={icons.eraser}/>"Forget my practice"
+    </button>
   </div>
 }
 

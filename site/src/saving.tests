@@ -72,3 +72,34 @@ test "with a question open in each of two tabs, the streaks agree with a plain c
     expect whistles.map(drill => tab.count(css("#sound-{drill.name} .won"))) == counts
   }
 }
+
+test "the songbook has the count for each group's chords" {
+  tab = open_with([(:do, 3), (:do_re, 3), (:do_re_mi, 2), (:do_re_mi_la, 3), (:re_mi_sol_la, 3)])
+  tab.click("Songbook")
+  expect tab.texts(css("h3 .known"))
+    == ["1 of 10 known", "0 of 10 known", "2 of 5 known", "2 of 5 known"]
+}
+
+test "Forget my practice asks first, and clears only the streaks" {
+  set_time_limit(120s)
+  tab = open_with([(:do, 3), (:same, 1), (:do_re_mi_la, 3)])
+  player.thaw(tab, 1)
+  songs = tab.stored(:local, "icicle-choir")
+  tab.click("Practice")
+  _ = tab.bounding_box(css(".room"))
+  for way_out in ["click", "enter", "escape"] {
+    tab.click("Forget my practice")
+    expect tab.is_focused("Keep it")
+    if way_out == "click" { tab.click("Keep it") } else { tab.press(way_out) }
+    expect tab.count(css("dialog")) == 1 and tab.is_focused("Forget my practice")
+    expect tab.count(css(".won")) == 7
+  }
+
+  tab.click("Forget my practice")
+  tab.click("Forget it")
+  expect tab.count(css(".won")) == 0
+  tab.reload()
+  expect tab.stored(:local, "icicle-choir") == songs and player.is_thawed(tab)
+  tab.click("Practice")
+  expect drawn_streaks(tab) == []
+}
