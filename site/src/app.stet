@@ -43,7 +43,7 @@ view Page() {
     <Scenery is_dawn={game.is_thawed}/>
     <div>
       <TopBar/>
-      if game.progress_made.was_damaged { <DamageNotice/> }
+      if game.progress_made.was_damaged or practice.learned.was_damaged { <DamageNotice/> }
     </div>
     <main>
       <hgroup>
@@ -86,9 +86,14 @@ view TopBar() {
 }
 
 view DamageNotice() {
+  fn dismiss() {
+    game.dismiss_damage()
+    practice.dismiss_damage()
+  }
+
   <div class="alert warning damage">
     <p role="alert">"Some of your saved progress couldn't be read."</p>
-    <button class="small" on.click={game.dismiss_damage()}>"Dismiss"</button>
+    <button class="small" on.click={dismiss()}>"Dismiss"</button>
   </div>
 }
 

@@ -1,9 +1,11 @@
 // What a player sees of a damaged save. salvage.tests tries many more kinds of damage.
 import test_tabs { BrowserTab, css, open_blank_tab, open_tab }
+import ./hat { Hat }
 import ./player { Ear, drawn_notes, is_thawed, look_up, open_song, tells_of_damage, thaw, tune }
+import ./pupil { RiggedHat, drawn_streaks }
 import ./speaker { Speaker }
 
-with test_tabs, Speaker = Ear {}
+with test_tabs, Speaker = Ear {}, Hat = RiggedHat {}
 
 fn saved(tab: BrowserTab) -> Text { tab.stored(:local, "icicle-choir") else "" }
 fn kept_aside(tab: BrowserTab) -> Text? { tab.stored(:local, "icicle-choir.unread") }
@@ -136,4 +138,75 @@ test "the message fits across a phone" {
   tab = open_with(`{"last_song":99}`)
   tab.resize(320, 568)
   expect tells_of_damage(tab) and not tab.overflows_horizontally(css("html"))
+}
+
+fn saved_streaks(tab: BrowserTab) -> Text { tab.stored(:local, pupil.save_key) else "" }
+
+test "a save from before the practice room has no streaks, and shows no message" {
+  tab = open_with(`{"last_song":2,"attempts":[],"awards":[[1,"by_ear"]],"was_damaged":false}`)
+  expect not tells_of_damage(tab) and look_up(tab, 1)[0] == "1 of 36 thawed, 1 by ear"
+  tab.click("Practice")
+  expect drawn_streaks(tab) == []
+}
+
+test "an unreadable streak becomes 0, with the message, and neither that nor forgetting costs a star" {
+  tab = pupil.open_with([(:do, 3), (:re, 1), (:do_re_mi_la, 3), (:re_mi_sol_la, 3)])
+  thaw(tab, 1)
+  pupil.begin(tab, :re)
+  pupil.answer(tab, :re)
+  tab.click("Close")
+  tab.click("Songbook")
+  expect tab.texts(css("h3 .known"))
+    == ["0 of 10 known", "0 of 10 known", "2 of 5 known", "2 of 5 known"]
+
+  damaged = saved_streaks(tab).replace(`["re",2]`, `["re","fa"]`)
+  tab.store(:local, pupil.save_key, damaged, is_heard: false)
+  tab.reload()
+  expect tells_of_damage(tab) and tab.stored(:local, "{pupil.save_key}.unread") == some(damaged)
+  tab.click("Practice")
+  for button in ["Keep it", "Forget it"] {
+    expect drawn_streaks(tab) == [(:do, 3), (:do_re_mi_la, 3), (:re_mi_sol_la, 3)]
+    tab.click("Forget my practice")
+    tab.click(button)
+  }
+
+  expect drawn_streaks(tab) == []
+  tab.reload()
+  expect tells_of_damage(tab) and is_thawed(tab)
+  expect look_up(tab, 1) == ["1 of 36 thawed, 1 by ear", "1. First Frost, thawed by ear"]
+}
+
+test "an answer keeps damaged streaks aside even if its tab missed the damage" {
+  tab = open_tab("/")
+  pupil.begin(tab, :re)
+  damaged = `{"streaks":[["do",3],["re",4]]}`
+  tab.store(:local, pupil.save_key, damaged, is_heard: false)
+  pupil.answer(tab, :re)
+  tab.click("Lessons")
+  expect drawn_streaks(tab) == [(:do, 3), (:re, 1)]
+  tab.click("Close")
+  expect tells_of_damage(tab) and tab.stored(:local, "{pupil.save_key}.unread") == some(damaged)
+}
+
+test "damage to a song costs no streak, even if it leaves the songs' save no longer JSON" {
+  tab = pupil.open_with([(:do, 3), (:same, 1)])
+  tune(tab, 1, 1, "do")
+  tab.store(:local, "icicle-choir", saved(tab).replace(`"do"`, each(`"fa"`, `"do`)))
+  expect tells_of_damage(tab)
+  tune(tab, 1, 1, "re")
+  tab.reload()
+  tab.click("Practice")
+  expect drawn_streaks(tab) == [(:do, 3), (:same, 1)]
+}
+
+test "one message tells of damage to songs and streaks, and one press dismisses it in every tab" {
+  (first, second) = (open_with(`{"last_song":99}`), open_tab("/"))
+  first.store(:local, pupil.save_key, `{"streaks":[["do",3],["fa",1]]}`)
+  expect first.count(css(".damage")) == 1
+  second.click("Dismiss")
+  expect not tells_of_damage(first) and not tells_of_damage(second)
+  first.reload()
+  expect not tells_of_damage(first)
+  first.click("Practice")
+  expect drawn_streaks(first) == [(:do, 3)]
 }

@@ -48,11 +48,7 @@ pub live can_redo = @history.can_redo() and not @is_thawed
 pub live shows_written = @saved.value.shows_written(@song, @puzzle)
 pub live reveals_clues = @saved.value.reveals_clues(@song, @puzzle)
 
-// A slot only keeps text aside if it could read none of it.
-fn keep_damaged_text() {
-  text = Storage.get(:local, save_key) else return
-  if salvage.read_sound(text) is none { _ = Storage.set(:local, "{save_key}.unread", text) }
-}
+fn keep_damaged_text() { salvage.keep_damaged_text<Progress>(save_key) }
 
 // The copy is there as soon as the page tells of the damage.
 task keep_damaged_text_at_once {

@@ -8,11 +8,34 @@ pub const known = 3
 
 pub type Streak = Int where 0 <= it <= known
 
-pub type Streaks { pub readonly streaks: Map<Drill, Streak> = Map() }
+pub type Streaks {
+  pub readonly streaks: Map<Drill, Streak> = Map(),
+  // Part of a save couldn't be read, and the player hasn't yet dismissed the news.
+  pub readonly was_damaged: Bool = false,
+}
+  // Only an answer or "Forget my practice" changes a streak.
+  claim every method except [record, forget] { identical(@streaks, old @streaks) }
+  // The news of damage stays until it's dismissed.
+  claim every method except [dismiss_damage] { @was_damaged == old @was_damaged }
 
 pub Streaks is Json
 
 pub fn Streaks.new() -> Streaks { Streaks {} }
+
+// Puts together the streaks of a damaged save that could be read, which may list a sound twice.
+pub fn Streaks.salvaged(found: [(Drill, Streak)]) -> Streaks {
+  claim result.was_damaged
+  claim every drill: Drill { result.get(drill) == (found.first_where(entry => entry.0 == drill)?.1 else 0) }
+
+  var kept = Streaks { was_damaged: true }
+  for (drill, streak) in found {
+    if not kept.streaks.has(drill) { kept.streaks[drill] = streak }
+  }
+
+  kept
+}
+
+pub fn Streaks.dismiss_damage(edit self) { @was_damaged = false }
 
 pub fn Streaks.get(self, drill: Drill) -> Streak { @streaks.get(drill) else 0 }
 
