@@ -25,6 +25,13 @@ pub view Help(on.close) {
       <summary>"Keys"</summary>
       <shortcuts.Sheet class="keys" commands={keyboard.commands}/>
     </details>
+    <details>
+      <summary>"Keys in the practice room"</summary>
+      <shortcuts.Sheet class="keys" commands={keyboard.practice_commands}/>
+      <p class="muted">
+        "Each question begins on Check and then moves to Next, so Enter does both."
+      </p>
+    </details>
   </dialog.Dialog>
 }
 
@@ -64,6 +71,12 @@ view Lessons() {
       <b>"Keep notes. "</b>
       "Pencil in what an icicle might be, and press the dashed tags to jot down what you hear. "
       "If you're stuck or have no sound, turn on Written clues."
+    </p>
+    <figure><Icon name={icons.graduation_cap}/></figure>
+    <p>
+      <b>"Train your ear. "</b>
+      "Practice plays you notes, whistles or chords to name, ten at a time, and asks most about the ones that you don't know yet. "
+      "Three right answers running make a sound known. It never costs a star."
     </p>
   </div>
 }

@@ -15,3 +15,11 @@ test "the help plays a sample of each whistle, and no bird in the grid joins in"
   tab.click("Close")
   expect tab.count(role(:dialog)) == 0
 }
+
+test "the help explains the practice room, and lists its keys" {
+  tab = open_tab("/")
+  tab.click("How to play")
+  expect tab.has_text(css(".lessons"), "Practice plays you notes, whistles or chords to name")
+  tab.click("Keys in the practice room")
+  for words in ["do, or higher", "Play it again", "Leave the room"] { expect tab.is_visible(words) }
+}
