@@ -135,7 +135,7 @@ h2 {
 /* This keeps the top bar to one row on the narrowest phones. */
 @media (max-width: 22rem) {
   header { column-gap: 0; }
-  h1 { font-size: 1rem; }
+  h1 { font-size: 0.95rem; }
 }
 
 /* A phone on its side has no height to spare, so the desk goes back beside the grid. */

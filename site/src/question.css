@@ -2,9 +2,10 @@
 .question {
   display: grid;
   grid-template-rows: auto minmax(5.5rem, 11rem) minmax(5rem, auto) 2.5rem auto auto;
+  align-content: start;
   gap: 1rem;
   max-width: 28rem;
-  max-height: 100%;
+  height: 100%;
   margin-inline: auto;
   text-align: center;
 }
