@@ -118,6 +118,37 @@ class Listening(unittest.TestCase):
         samples = studio.record([(0, bell(1)), (0.2, bar("la"))], 0.6)
         self.expect_chord(samples, 0.35, ["re", "mi", "la"])
 
+    def test_a_practice_sound_is_the_same_as_a_songs(self):
+        for name, in_song in [("sol", bar("sol")), ("do_mi_sol", bell(2)), ("same", bird(0))]:
+            song = 1 if name == "same" else 10
+            one = studio.record([(0, in_song)], 0.8, song=song)
+            other = studio.record([(0, labeled("Practice")), (0, f"#sound-{name}")], 0.8)
+            self.assertGreater(loudness(other, 0.0, 0.8), SILENCE)
+            self.assertLess(max(abs(a - b) for a, b in zip(one, other)), SILENCE / 100)
+
+    def test_each_visit_asks_its_own_questions(self):
+        """Twelve visits ask the same one of ten chords once in a hundred billion runs."""
+        asked = set()
+        for _ in range(12):
+            samples = studio.record([(0, labeled("Practice")), (0, "#lesson-three_notes")], 0.5)
+            names = sorted(name_of(pitch) for pitch, _ in tones(samples, 0.15)[:3])
+            self.expect_chord(samples, 0.15, names)
+            self.assertEqual(len(set(names) & set(SCALE)), 3)
+            asked.add(tuple(names))
+            if len(asked) > 1:
+                return
+        self.fail(f"every visit asked {asked}")
+
+    def test_opening_or_leaving_the_practice_room_stops_the_sound(self):
+        practice = labeled("Practice")
+        for presses in [
+            [(0, bell(0)), (0, bar("la")), (0.2, practice)],
+            [(0, practice), (0, "#lesson-four_notes"), (0.2, labeled("Close"))],
+        ]:
+            samples = studio.record(presses, 1.0)
+            self.assertGreater(loudness(samples, 0.0, 0.2), SILENCE)
+            self.assertLess(loudness(samples, 0.5, 1.0), SILENCE)
+
     def test_the_longest_tune_is_heard_to_its_end_without_clipping(self):
         samples = studio.record(tuning(THE_LONG_THAW), 17.0, song=36)
         for second in range(13):
