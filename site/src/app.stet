@@ -15,6 +15,7 @@ import ./lessons
 import ./practice
 import ./progress
 import ./room { Room }
+import ./round
 import ./scenery { Scenery }
 import ./songbook
 import ./speaker { Speaker }
@@ -33,6 +34,11 @@ claim never uses progress.Progress.refreeze except [game.refreeze]
 // Or forget the player's practice.
 claim before practice.forget() { dialog.confirm returned true }
 claim never uses streaks.Streaks.forget except [practice.forget]
+
+// Only Check records an answer, and only a verdict that the round has given.
+claim before streaks.Streaks.record(_, recorded) { round.Round.check returned some(recorded) }
+
+claim never uses streaks.Streaks.record except [practice.check]
 
 type Overlay = songbook | help
 
@@ -73,7 +79,11 @@ view TopBar() {
       />
       "Written clues"
     </label>
-    <button class="ghost" aria-label="Practice" on.click={practice.show_lessons(lessons.for_choir(songbook.choir_of(game.song)))}>
+    <button
+      class="ghost"
+      aria-label="Practice"
+      on.click={practice.show_lessons(lessons.for_choir(songbook.choir_of(game.song)))}
+    >
       <Icon name={icons.graduation_cap}/><span class="wide-only">"Practice"</span>
     </button>
     <button class="ghost" aria-label="Songbook" on.click={@overlay = :songbook}>

@@ -53,6 +53,8 @@ pub fn begin(lesson: Lesson) {
 }
 
 pub fn play_question() {
+  claim before playback.perform(played) { last Round.question returned made and played == made }
+
   if @stage is :asking(current) { playback.perform(current.question()) }
 }
 

@@ -10,7 +10,12 @@ import ./round { Round, question_count }
 import ./streaks
 
 pub view Room() {
-  <dialog.Dialog class="room" aria-label="Practice room" on.close={practice.leave()} on.keydown={keyboard.handle_in_practice(event)}>
+  <dialog.Dialog
+    class="room"
+    aria-label="Practice room"
+    on.close={practice.leave()}
+    on.keydown={keyboard.handle_in_practice(event)}
+  >
     <header>
       <h2>"Practice"</h2>
       if practice.stage is :asking(current) | :over(current) {

@@ -25,7 +25,9 @@ pub fn Streaks.new() -> Streaks { Streaks {} }
 // Puts together the streaks of a damaged save that could be read, which may list a sound twice.
 pub fn Streaks.salvaged(found: [(Drill, Streak)]) -> Streaks {
   claim result.was_damaged
-  claim every drill: Drill { result.get(drill) == (found.first_where(entry => entry.0 == drill)?.1 else 0) }
+  claim every drill: Drill {
+    result.get(drill) == (found.first_where(entry => entry.0 == drill)?.1 else 0)
+  }
 
   var kept = Streaks { was_damaged: true }
   for (drill, streak) in found {
