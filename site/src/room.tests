@@ -57,3 +57,11 @@ test "the top bar is one row on a phone, and the room fits across it" {
   tab.click("Practice")
   expect not tab.overflows_horizontally(css(".floor"))
 }
+
+test "going back from a round puts the focus on its lesson" {
+  tab = open_tab("/")
+  tab.click("Practice")
+  tab.click(lesson_button(:whistles))
+  tab.press_in("Lessons", "enter")
+  expect tab.is_focused(lesson_button(:whistles))
+}
