@@ -96,6 +96,18 @@ it's found as it was left, with its Undo and any hint. The room works by keys al
 notes, 1 to 3 pick whistles, C plays again, and Escape leaves. A question and its verdict fit a 360
 by 640 phone without scrolling.
 
+Where the owner's rules don't say, the room works like this:
+
+- Streaks have a save of their own, "icicle-choir-practice", so that even text that's no longer JSON
+  can't cost both songs and streaks. It's read by the same rules as the songs', and its damaged text
+  is kept aside as "icicle-choir-practice.unread". A sound that's listed twice keeps its first streak.
+- The room covers the whole window, so the message about damage is seen on leaving it.
+- "Lessons" goes back to the list, and ends the round as leaving does.
+- Each question begins with the focus on "Check", which then moves to "Next", so Enter does both.
+- A second press unpicks a whistle, as it does a note. A whistle cuts off the question, as one clue
+  does another, and a note rings over it.
+- The question in Notes comes from an icicle with no note, since a color would give it away.
+
 ## How to play
 
 - **Ring a bell** to hear a row's notes as one chord.
@@ -104,6 +116,7 @@ by 640 phone without scrolling.
 - **Listen** sounds a note without placing it, and an ear plays your own row or column.
 - **Pencil** keeps candidates. The dashed tags keep what you think each chord and step is.
 - **Written clues** spells this song's clues out. **Hint** says where to look, and then why.
+- **Practice** trains your ear on single notes, whistles and chords, and never costs a star.
 
 The songbook has 36 songs, from 3 rows of 2 to 6 rows of 4. Your work on each is saved in the
 browser. "How to play" lists the keys.
@@ -154,6 +167,24 @@ For any saved progress:
   others. Reading those parts out of the text is only tested.
 - **Text that can't be read whole is marked as damaged,** and only dismissing that clears the mark.
 
+For any round of practice, and any streaks:
+
+- **A round looks the same whichever sound is asked, until it's checked.** All of a lesson's
+  questions light the same singer for the same time, and no two have the same sounds. The compiler
+  lets no view get at the question's score. What the views draw is only tested.
+- **An answer is right exactly when it has the notes or the whistle that were asked,** and so exactly
+  when it has the same sounds as the question. Its missed and extra notes are the true ones.
+- **Check gives a verdict just when the picks are as many as the sound needs, and once a question.**
+  After that, no press changes the answer.
+- **Recording a verdict changes the asked sound's streak and no other:** up by one to at most 3, or
+  back to 0. The page records only verdicts that Check gave. That it saves each once is only tested.
+- **A sound has 8, 6, 4 or 1 tickets in its lesson's draw,** by its streak, so none is ruled out.
+  That each question is a fair draw from the latest tickets is only tested.
+- **A round lists just the sounds that were missed,** once each.
+- **"Forget my practice" runs only after a yes,** and leaves every streak at 0.
+- **Of damaged streaks, each sound keeps the first that was read for it,** or else has 0, and they're
+  marked as damaged until that's dismissed. Reading them out of the text is only tested.
+
 ### Where the proofs stop
 
 - **At the screen.** No claim says what a view draws, or which number a button passes. So it's only
@@ -166,9 +197,12 @@ For any saved progress:
   that's added later. That the page passes them the open song, its puzzle and the work on the
   screen, and keeps what they change, is only tested. So are Undo, Redo, "Start over", drawing the
   message about damage, and keeping the old text aside.
-- **At the browser's storage.** Work, stars and the record of help can all be lost if a save fails,
-  if their own part of it is damaged or the text is no longer JSON, if the browser crashes, or if two
-  tabs save within a few milliseconds. Only the latest damaged text is kept aside, and only if
+- **At the practice room's door.** The compiler keeps the room's own modules from using the open
+  song (package.stet). They share the bell, the notes and the keyboard's module with it, so it's only
+  tested that practice leaves a song's save, Undo and hint as they were.
+- **At the browser's storage.** Work, stars, streaks and the record of help can all be lost if a save
+  fails, if their own part of it is damaged or its text is no longer JSON, if the browser crashes, or
+  if two tabs save within a few milliseconds. Only the latest damaged text is kept aside, and only if
   there's room. Anyone can edit their own storage.
 - **At searching.** Claims are about calls that return. That composing a song or looking for a hint
   ever succeeds is only tested. The reasons in a hint's explanation are only tested too.
@@ -190,17 +224,26 @@ For any saved progress:
 - The question before freezing: its focus, Escape, the keys, a double click and a second tab
   (freezing.tests).
 - Each tune lasts under 15 seconds, and sings the rows and then the columns, each note in its place.
+- Every note, and every bell and bird of every song, makes one of the practice sounds (lessons.tests).
+- Until Check, the words, labels, colors and lights are the same for all of a lesson's sounds
+  (drawing.tests).
+- A round's wording, its score, the counts of known sounds and the fit on a phone (question.tests),
+  the room's keys (room_keys.tests), and streaks in two tabs, against a plain count (saving.tests).
+- Junk in a streak costs nothing else, and damage to a song costs no streak (damage.tests).
 - Page tests also cover the wording of hints, saving, Undo, the keys and the fit on phones,
   where each press of Hint has to show its icicle.
 - **What's really heard.** test/listen.py records the built page through Chromium's Web Audio. It
   checks that the five notes and a song's chords are within 5 cents, that a chord's notes come
   together, that slides go the right way, that a clue cuts off the last, and that the longest tune
-  and a flurry of notes don't clip. It's the only check on the sound that synth.stet makes, and
-  `stet test` leaves it out unless it's given `--scripts`.
+  and a flurry of notes don't clip. It also checks that a practice note, chord and whistle match a
+  song's, that visits get different questions, and that opening or leaving the room brings silence.
+  It's the only check on the sound that synth.stet makes, and `stet test` leaves it out unless it's
+  given `--scripts`.
 
 ### Checked as it runs
 
 - A clue's row or column has to be in the grid, and a tune has to have 2 to 4 columns.
+- A round's next question has to be from its own lesson, and follow a verdict.
 
 Nothing checks that it sounds pleasant, and nobody has listened to it yet.
 
@@ -223,13 +266,15 @@ The page is in site/src, and the script that listens to it is in test.
 | Part | Files |
 |-|-|
 | The rules | scale, clues, deduce, puzzle, songbook, board, hints, progress, salvage |
+| The rules of practice | lessons, round, streaks, hat (a port, at which tests choose the questions) |
 | The music, as plain data | score, rehearsal, tune, waves |
 | The sound | speaker (a port, which tests listen at), synth, playback |
-| The state | game, keyboard |
-| The views | app, grid, icicle, callers, tags, controls, coach, contents, help, scenery |
+| The state | game, practice, keyboard |
+| The views | app, grid, icicle, callers, tags, controls, coach, contents, help, scenery, room, question |
 
 It uses Stet's look, icons, dialog, tooltips, shortcuts and undo. It leaves out data_table and
-list_keys, since the grid is a game board with two directions and not a list of records; tabs, since
-the whole songbook fits in one dialog; and toasts, since messages belong beside the notes and have
-to stay while they're being followed. The one about a damaged save isn't a toast either, since that
+list_keys, since the grid is a game board with two directions and not a list of records, and a
+lesson's sounds are a few buttons; tabs, since the whole songbook fits in one dialog, and all five
+lessons show their sounds at once; and toasts, since messages belong beside the notes and have to
+stay while they're being followed. The one about a damaged save isn't a toast either, since that
 would sit over the notes on a phone until it's dismissed.

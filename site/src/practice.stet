@@ -4,9 +4,9 @@ import ./hat { Hat }
 import ./lessons { Choice, Drill, Lesson }
 import ./playback
 import ./round { Round, question_count }
-import ./streaks { Streaks }
 import ./salvage
 import ./score
+import ./streaks { Streaks }
 
 pub type Stage = closed | choosing(suggested: Lesson) | asking(Round) | over(Round)
 
