@@ -11,6 +11,14 @@ It's written in Stet, whose web pages are experimental. It has only been tried i
     stet prove             # proves its claims
     stet release           # writes the site to site/dist
 
+## A question for the owner
+
+**Should "This song's chords" list a song that has been frozen again?** The songbook still shows it as
+thawed, so the ticket says yes. But practice must reveal none of a song's clues, and the list would
+spell its chords out during an attempt that can still win the star. That rule is kept: the entry says
+"Thaw this song first." until the song thaws again, except while its Written clues are on, when it
+has nothing to reveal.
+
 ## Stars, freezing again and saves
 
 These must always hold:
@@ -64,19 +72,35 @@ These must always hold:
 - An answer is called right exactly when it's the sound that played, and it changes that sound's
   streak alone, once.
 - Practice never changes a song's work, help or star, and reveals none of its clues.
+- Every question in a round of "This song's chords" is a chord of the open song, and each of its
+  chords can come up.
+- A chord has one streak, wherever it's asked.
+- The five lessons ask and count all of their own sounds, whatever song is open.
 
 **There are five lessons:** Notes (5 sounds), Whistles (3), Two-note chords (10), Three-note chords
 (10) and Four-note chords (5). Each sound is exactly what a note, a bird or a bell makes in a song.
 "Practice" opens the room, with the focus on the lesson for the open song's chords.
 
-**A round is ten questions from one lesson.** Each plays once by itself, and "Play it again" is free.
-Pressing a note or a whistle sounds it, and picks or unpicks it. In Notes and Whistles a new pick
-replaces the old. "Check" works only with one pick, or for a chord, as many as it has notes.
+**"This song's chords" is above the lessons,** with the open song's title. It's for a song that the
+songbook shows as thawed, with or without its star. It lists that song's chords, once each and in
+their lesson's order, each playable and with its streak, and has a count of its own. Otherwise it
+lists nothing, can't be started, and says "Thaw this song first." Its round draws on those chords
+alone, and one that's in two rows comes no more often for that. Its questions and its score show its
+own name and count, "Another round" is of the same kind, and "Lessons" goes back with the focus on
+it. Nothing more is saved for it.
+
+**A round is ten questions from one lesson, or from the song's chords.** Each plays once by itself,
+and "Play it again" is free. Pressing a note or a whistle sounds it, and picks or unpicks it. In
+Notes and Whistles a new pick replaces the old. "Check" works only with one pick, or for a chord, as
+many as it has notes.
 
 **After Check** it says "Right" or "Not quite" and names the sound, with a wrong chord's missed and
 extra notes. "Hear yours" plays the answer given, and "One at a time" plays and lights a chord's true
 notes from low to high. Notes still sound, but the answer can't change. The round ends with its score
 and each missed sound, listed once and playable, and offers another round.
+
+**Check marks the notes or whistles, by shape as well as color.** A right pick has a tick, a wrong
+pick has a cross, and one that was missed has a ring. "Next" clears the marks.
 
 **Each sound has a streak,** from 0 to 3. A right answer adds one, up to 3, where the sound is known,
 and a wrong one makes it 0. Each lesson shows how many are known, and outside a round, its sounds and
@@ -96,7 +120,7 @@ it's found as it was left, with its Undo and any hint. The room works by keys al
 notes, 1 to 3 pick whistles, C plays again, and Escape leaves. A question and its verdict fit a 360
 by 640 phone without scrolling.
 
-Where the owner's rules don't say, the room works like this:
+In detail:
 
 - Streaks have a save of their own, "icicle-choir-practice", so that even text that's no longer JSON
   can't cost both songs and streaks. It's read by the same rules as the songs', and its damaged text
@@ -107,6 +131,14 @@ Where the owner's rules don't say, the room works like this:
 - A second press unpicks a whistle, as it does a note. A whistle cuts off the question, as one clue
   does another, and a note rings over it.
 - The question in Notes comes from an icicle with no note, since a color would give it away.
+
+Where the owner's rules don't say, the room works like this:
+
+- If another tab freezes the song again, or hides its clues, a round of its chords ends as if
+  "Lessons" had been pressed.
+- A thawed grid whose award was lost to damage isn't thawed in the songbook, so it has to be thawed
+  again before its chords are listed.
+- Until Check, each picked note still wears the same small white tick.
 
 ## How to play
 
