@@ -25,12 +25,12 @@
 .note.ringing { filter: drop-shadow(0 0 0.6rem var(--tint)); }
 .note:active { translate: 0 2px; }
 
-/* In the practice room a pick has a tick, and a light has to stand out from that. */
+/* In the practice room a pick has a tick until it's marked, and a light has to stand out from that. */
 .note[aria-pressed] { position: relative; }
 .note[aria-pressed].ringing { translate: 0 -0.4rem; filter: brightness(1.15) drop-shadow(0 0 0.9rem var(--tint)); }
 .note[aria-pressed="true"] { box-shadow: inset 0 0 0 2px var(--ink), 0 0 0 2px var(--snow); }
 
-.note[aria-pressed="true"]::after {
+.note[aria-pressed="true"]:not(.marked)::after {
   content: "✓" / "";
   position: absolute;
   top: -0.5rem;

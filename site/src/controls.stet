@@ -1,15 +1,18 @@
 // The five notes, and the tools that go with them.
 import icons { Icon }
 import widgets/dialog
+import ./badge { Badge }
 import ./game { Mode }
 import ./playback
+import ./round { Verdict }
 import ./scale { Note }
 import ./songbook { Song }
 
-// Only the practice room has picks.
-pub view Notes(on.press: Note, picked: List<Note>? = none) {
+// Only the practice room has picks and a verdict.
+pub view Notes(on.press: Note, picked: List<Note>? = none, verdict: Verdict? = none) {
   <div class="notes" role="group" aria-label="Notes, from low to high">
     for note in Note.all {
+      mark = verdict?.mark(:note(note))
       <button
         class="plain note"
         data-note={note.name}
@@ -17,8 +20,10 @@ pub view Notes(on.press: Note, picked: List<Note>? = none) {
         aria-pressed={picked.map(notes => notes.has(note))}
         on.click={on.press(note)}
         class.ringing={playback.singers.has(:bar(note))}
+        class.marked={mark is not none}
       >
         {note.name}
+        if mark is some(shown) { <Badge mark={shown}/> }
       </button>
     }
   </div>

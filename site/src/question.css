@@ -37,5 +37,5 @@ strong {
 
 .replays button { height: 2.5rem; }
 .onward button { height: 2.75rem; }
-.whistles button { height: 3.9rem; font-size: 1rem; }
+.whistles button { position: relative; height: 3.9rem; font-size: 1rem; }
 .whistles [aria-pressed="true"] { background: var(--snow); color: var(--ink); }

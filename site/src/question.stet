@@ -1,5 +1,6 @@
 // One question of a round, and its verdict.
 import icons { Icon }
+import ./badge { Badge }
 import ./callers { Teacher }
 import ./controls
 import ./lessons { Lesson }
@@ -45,6 +46,7 @@ pub view Question(current: Round) {
     } else {
       <controls.Notes
         picked={lessons.notes_in(current.picks)}
+        verdict={current.verdict()}
         on.press={practice.press(:note(value))}
       />
     }
@@ -78,6 +80,7 @@ view Whistles(current: Round) {
         on.click={practice.press(:whistle(step))}
       >
         <Icon name={tags.icon_for(step)}/>{step.name}
+        if current.verdict()?.mark(:whistle(step)) is some(mark) { <Badge mark={mark}/> }
       </button>
     }
   </div>

@@ -135,6 +135,7 @@ test "a question and its verdict fit a 360 by 640 phone, and nothing moves at Ch
     (Drill.sol, Drill.la),
     (:same, :higher),
     (:mi_sol_la, :do_re_mi),
+    (:do_re_la, :do_mi_sol),
     (:re_mi_sol_la, :do_re_mi_sol),
   )
   tab = open_tab("/")
@@ -146,7 +147,7 @@ test "a question and its verdict fit a 360 by 640 phone, and nothing moves at Ch
   wait(1s)
   tab.scroll_by(css("#verdict"), 0.0, 500.0)
   expect tab.bounding_boxes(css(".question > *:not(#verdict)")) == before
-  for box in tab.bounding_boxes(css(".room button, .question h3, #verdict > *")) {
+  for box in tab.bounding_boxes(css(".room button, .question h3, #verdict > *, .mark")) {
     expect box.x >= 0.0
       and box.x + box.width <= 360.0
       and box.y >= 0.0

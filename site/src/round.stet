@@ -25,6 +25,24 @@ pub fn Verdict.extra(self) -> List<Choice> {
   @given.filter(choice => not @asked.answer.has(choice))
 }
 
+pub type Mark = right | wrong | missed
+
+pub fn Verdict.mark(self, choice: Choice) -> Mark? {
+  claim (result == some(:right)) == (@given.has(choice) and @asked.answer.has(choice))
+
+  // The marks never disagree with the verdict's words.
+  claim (result == some(:wrong)) == @extra().has(choice)
+  claim (result == some(:missed)) == @missed().has(choice)
+  claim if @is_right() { result is none or result == some(:right) }
+
+  match (@given.has(choice), @asked.answer.has(choice)) {
+    (true, true) => :right
+    (true, false) => :wrong
+    (false, true) => :missed
+    (false, false) => none
+  }
+}
+
 // What's asked is private, so until it has a verdict, other modules can only get its score.
 pub type Round {
   asked: Drill,
