@@ -82,7 +82,7 @@ view TopBar() {
     <button
       class="ghost"
       aria-label="Practice"
-      on.click={practice.show_lessons(lessons.for_choir(songbook.choir_of(game.song)))}
+      on.click={practice.show_lessons(:lesson(lessons.for_choir(songbook.choir_of(game.song))))}
     >
       <Icon name={icons.graduation_cap}/><span class="wide-only">"Practice"</span>
     </button>

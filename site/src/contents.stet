@@ -28,7 +28,7 @@ pub view Contents(on.close) {
         {choir.label}<small>"{choir.rows} chords of {choir.columns} notes"</small>
         <small class="practiced">
           <Icon name={icons.graduation_cap}/><span class="sr-only">"{lesson.label}: "</span>
-          <span class="known">{practice.learned.tally(lesson)}</span>
+          <span class="known">{practice.learned.tally(:lesson(lesson))}</span>
         </small>
       </h3>
       <ul>

@@ -1,14 +1,15 @@
 // The practice room's saved streaks, and the round that's being played.
 import storage
 import ./hat { Hat }
-import ./lessons { Choice, Drill, Lesson }
+import ./lessons { Choice, Drill }
 import ./playback
 import ./round { Round, question_count }
 import ./salvage
 import ./score
 import ./streaks { Streaks }
+import ./topic { Topic }
 
-pub type Stage = closed | choosing(suggested: Lesson) | asking(Round) | over(Round)
+pub type Stage = closed | choosing(suggested: Topic) | asking(Round) | over(Round)
 
 // Streaks are saved apart from the songs, so that neither can damage the other, and so that an
 // answer in one tab doesn't cost another its Undo.
@@ -38,17 +39,17 @@ fn go_to(wanted: Stage) {
   @stage = wanted
 }
 
-pub fn show_lessons(suggested: Lesson) { go_to(:choosing(suggested)) }
+pub fn show_lessons(suggested: Topic) { go_to(:choosing(suggested)) }
 pub fn leave() { go_to(:closed) }
 
 pub fn forget() { change_streaks(it => it.forget()) }
 
 pub fn hear(answer: [Choice]) { playback.perform(lessons.score_for(answer)) }
 
-fn draw(lesson: Lesson) -> Drill { Hat.draw(@learned.tickets(lesson)) }
+fn draw(topic: Topic) -> Drill { Hat.draw(@learned.tickets(topic)) }
 
-pub fn begin(lesson: Lesson) {
-  go_to(:asking(Round(draw(lesson))))
+pub fn begin(topic: Topic) {
+  go_to(:asking(Round(topic, draw(topic))))
   play_question()
 }
 
@@ -79,7 +80,7 @@ pub fn next() {
   if current.verdict() is none { return }
   if current.number == question_count { return go_to(:over(current)) }
   var following = copy current
-  following.ask(draw(current.lesson()))
+  following.ask(draw(current.topic))
   go_to(:asking(following))
   play_question()
 }

@@ -16,7 +16,7 @@ pub view Question(current: Round) {
   <div class="question">
     <hgroup>
       <h3>"Question {current.number} of {question_count}"</h3>
-      <p>"{@lesson.label}: {practice.learned.tally(@lesson)}"</p>
+      <p>"{current.topic.label()}: {practice.learned.tally(current.topic)}"</p>
     </hgroup>
     <Teacher lesson={@lesson} on.click={practice.play_question()}/>
     <div id="verdict" role="status">

@@ -8,6 +8,7 @@ import ./practice
 import ./question { Question }
 import ./round { Round, question_count }
 import ./streaks
+import ./topic { Topic }
 
 pub view Room() {
   <dialog.Dialog
@@ -19,7 +20,7 @@ pub view Room() {
     <header>
       <h2>"Practice"</h2>
       if practice.stage is :asking(current) | :over(current) {
-        <button class="ghost" on.click={practice.show_lessons(current.lesson())}>
+        <button class="ghost" on.click={practice.show_lessons(current.topic)}>
           <Icon name={icons.arrow_left}/>"Lessons"
         </button>
       }
@@ -51,22 +52,23 @@ action ask_to_forget() {
   if is_agreed { practice.forget() }
 }
 
-view Timetable(suggested: Lesson) {
+view Timetable(suggested: Topic) {
   <div class="timetable">
     <p>
       "Choose a lesson for ten questions, or press a sound to hear it. Get a sound right three times running, and it's known."
     </p>
     for lesson in Lesson.all {
+      topic = Topic.lesson(lesson)
       <section>
         <button
           id="lesson-{lesson.name}"
           class="plain lesson"
-          autofocus={lesson == suggested}
-          on.click={practice.begin(lesson)}
+          autofocus={topic == suggested}
+          on.click={practice.begin(topic)}
         >
           <span class="picture"><LessonPicture lesson={lesson}/></span>
           <b>{lesson.label}</b>
-          <small>{practice.learned.tally(lesson)}</small>
+          <small>{practice.learned.tally(topic)}</small>
           <Icon name={icons.arrow_right}/>
         </button>
         <Sounds drills={lesson.drills()}/>
@@ -79,13 +81,13 @@ view Timetable(suggested: Lesson) {
 }
 
 view Summary(finished: Round) {
-  live lesson = finished.lesson()
+  live topic = finished.topic
   live missed = finished.missed_drills()
 
   <div class="summary">
     <div id="summary" class="stack">
       <h3>"You got {finished.right_count()} of {question_count} right"</h3>
-      <p>"{@lesson.label}: {practice.learned.tally(@lesson)}"</p>
+      <p>"{@topic.label()}: {practice.learned.tally(@topic)}"</p>
       <p>
         if @missed.is_empty() {
           "You didn't miss a sound."
@@ -95,7 +97,7 @@ view Summary(finished: Round) {
       </p>
     </div>
     if not @missed.is_empty() { <Sounds drills={@missed}/> }
-    <button class="primary" aria-describedby="summary" autofocus on.click={practice.begin(@lesson)}>
+    <button class="primary" aria-describedby="summary" autofocus on.click={practice.begin(@topic)}>
       "Another round"
     </button>
   </div>

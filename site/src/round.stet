@@ -1,6 +1,7 @@
-// Ten questions from one lesson.
+// Ten questions on one topic.
 import ./lessons { Choice, Drill, Lesson }
 import ./score { Score }
+import ./topic { Topic }
 
 pub const question_count = 10
 
@@ -45,11 +46,15 @@ pub fn Verdict.mark(self, choice: Choice) -> Mark? {
 
 // What's asked is private, so until it has a verdict, other modules can only get its score.
 pub type Round {
+  pub readonly topic: Topic,
   asked: Drill,
   pub readonly number: Int = 1,
   pub readonly picks: List<Choice> = [],
   pub readonly verdicts: List<Verdict> = [],
 }
+  // Every question is on the topic that the round began with.
+  claim @topic.has(@asked)
+  claim every method { @topic == old @topic }
   claim 1 <= @number <= question_count
   // Each question has at most one verdict, and none is skipped.
   claim @number - 1 <= @verdicts.size <= @number
@@ -58,10 +63,12 @@ pub type Round {
   claim every method except [check] { @verdicts == old @verdicts }
   claim every method except [ask] { @asked == old @asked and @number == old @number }
 
-pub fn Round.new(first: Drill) -> Round {
+pub fn Round.new(topic: Topic, first: Drill) -> Round {
+  require topic.has(first)
+  claim result.topic == topic
   claim result.asked == first and result.picks.is_empty() and result.verdicts.is_empty()
 
-  Round { asked: first }
+  Round { topic, asked: first }
 }
 
 pub fn Round.lesson(self) -> Lesson { @asked.lesson }
@@ -123,6 +130,7 @@ pub fn Round.check(edit self) -> Verdict? {
 
 pub fn Round.ask(edit self, next: Drill) {
   require @verdict() is not none and @number < question_count and next.lesson == @lesson()
+  require @topic.has(next)
   claim @asked == next and @number == old @number + 1 and @picks.is_empty() and @verdict() is none
 
   @asked = next
@@ -153,7 +161,8 @@ pub fn Round.missed_drills(self) -> List<Drill> {
 
 // All that other modules can learn of a round, apart from its sounds.
 spec fn look_alike(a: Round, b: Round) -> Bool {
-  a.lesson() == b.lesson()
+  a.topic == b.topic
+    and a.lesson() == b.lesson()
     and a.number == b.number
     and a.picks == b.picks
     and a.verdicts == b.verdicts
@@ -165,7 +174,7 @@ spec fn look_alike(a: Round, b: Round) -> Bool {
 
 // Until a question is checked, the round looks the same whichever sound it is, whatever is pressed.
 pub proof fn keeps_its_secret(a: Round, b: Round, pressed: Choice) {
-  require a.lesson() == b.lesson() and a.number == b.number
+  require a.topic == b.topic and a.lesson() == b.lesson() and a.number == b.number
   require a.picks == b.picks and a.verdicts == b.verdicts
   claim look_alike(a, b) and look_alike(after_press(a, pressed), after_press(b, pressed))
 }

@@ -1,5 +1,7 @@
 import ./scale { Note }
 
+fn asking(first: Drill) -> Round { Round(:lesson(first.lesson), first) }
+
 fn press_notes(edit round: Round, notes: [Note]) {
   for note in notes { round.press(:note(note)) }
 }
@@ -7,7 +9,7 @@ fn press_notes(edit round: Round, notes: [Note]) {
 fn checked(edit round: Round) -> Verdict { round.check() else panic("it can't be checked") }
 
 test "a chord takes just as many picks as it has notes, and a wrong one has missed and extra notes" {
-  var round = Round(:do_mi_sol)
+  var round = asking(:do_mi_sol)
   press_notes(edit round, [:mi, :do])
   expect round.check() is none
   press_notes(edit round, [:la, :re])
@@ -19,7 +21,7 @@ test "a chord takes just as many picks as it has notes, and a wrong one has miss
 }
 
 test "in Notes and Whistles, a new pick replaces the old, and a second press unpicks it" {
-  var round = Round(each(Drill.la, :same))
+  var round = asking(each(Drill.la, :same))
   choices = round.lesson().choices()
   round.press(choices[0])
   round.press(choices[1])
@@ -31,7 +33,7 @@ test "in Notes and Whistles, a new pick replaces the old, and a second press unp
 test "each sound is right for its own answer, picked in any order, and for no other" {
   asked = each(Drill.all)
   for given in asked.lesson.drills() {
-    var round = Round(asked)
+    var round = asking(asked)
     for choice in given.answer.reversed() { round.press(choice) }
 
     expect checked(edit round).is_right() == (given == asked)
@@ -39,7 +41,7 @@ test "each sound is right for its own answer, picked in any order, and for no ot
 }
 
 test "a checked answer can't be changed, or checked again" {
-  var round = Round(:sol)
+  var round = asking(:sol)
   round.press(:note(:la))
   verdict = checked(edit round)
   round.press(:note(:sol))
@@ -47,7 +49,7 @@ test "a checked answer can't be changed, or checked again" {
 }
 
 test "a round counts its right answers, and lists a missed sound once, even if it's right later" {
-  var round = Round(:la)
+  var round = asking(:la)
   for i, given in [Note.do, :re, :la, :do, :mi, :do, :la] {
     if i > 0 { round.ask([Drill.la, :la, :la, :do, :re, :do, :la][i]) }
     expect round.number == i + 1 and round.picks == [] and round.verdict() is none

@@ -1,7 +1,8 @@
 // How well the player knows each sound, and so how often it's asked.
 import json { Json }
-import ./lessons { Drill, Lesson }
+import ./lessons { Drill }
 import ./round { Verdict }
+import ./topic { Topic }
 
 // A sound is known once it has had this many right answers running.
 pub const known = 3
@@ -59,8 +60,8 @@ pub fn Streaks.forget(edit self) {
 }
 
 // As in "3 of 10 known".
-pub fn Streaks.tally(self, lesson: Lesson) -> Text {
-  drills = lesson.drills()
+pub fn Streaks.tally(self, topic: Topic) -> Text {
+  drills = topic.drills()
   "{drills.count(drill => @get(drill) == known)} of {drills.size} known"
 }
 
@@ -72,23 +73,23 @@ table weight(streak: Streak) -> Size {
 }
 
 // A question is one of these tickets, drawn at random. Weak sounds have the most.
-pub fn Streaks.tickets(self, lesson: Lesson) -> List<Drill> {
+pub fn Streaks.tickets(self, topic: Topic) -> List<Drill> {
   claim every drill: Drill {
     result.count(ticket => ticket == drill)
-      == if drill.lesson == lesson { [8, 6, 4, 1][@get(drill)] } else { 0 }
+      == if topic.has(drill) { [8, 6, 4, 1][@get(drill)] } else { 0 }
   }
 
   // No sound is ever ruled out, however well it's known.
-  claim every drill: Drill { result.has(drill) == (drill.lesson == lesson) }
+  claim every drill: Drill { result.has(drill) == topic.has(drill) }
 
   var tickets = List<Drill>()
   for at, drill in Drill.all {
     invariant every other: Drill {
       tickets.count(ticket => ticket == other)
-        == if Int(other) < at and other.lesson == lesson { weight(@get(other)) } else { 0 }
+        == if Int(other) < at and topic.has(other) { weight(@get(other)) } else { 0 }
     }
 
-    if drill.lesson == lesson { tickets.grow_by(weight(@get(drill)), drill) }
+    if topic.has(drill) { tickets.grow_by(weight(@get(drill)), drill) }
   }
 
   tickets
