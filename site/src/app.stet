@@ -61,7 +61,9 @@ view Page() {
     </main>
     if @overlay == some(:songbook) { <Contents on.close={@overlay = none}/> }
     if @overlay == some(:help) { <Help on.close={@overlay = none}/> }
-    if practice.stage is not :closed { <Room/> }
+    if practice.stage is not :closed {
+      <Room song_title={songbook.title(game.song)} song={:song(game.chords_to_practice)}/>
+    }
     <dialog.ConfirmDialog/>
     <tooltips.Tooltips/>
   </div>

@@ -47,6 +47,7 @@ pub live can_undo = @history.can_undo() and not @is_thawed
 pub live can_redo = @history.can_redo() and not @is_thawed
 pub live shows_written = @saved.value.shows_written(@song, @puzzle)
 pub live reveals_clues = @saved.value.reveals_clues(@song, @puzzle)
+pub live chords_to_practice = @saved.value.chords_to_practice(@song, @puzzle)
 
 fn keep_damaged_text() { salvage.keep_damaged_text<Progress>(save_key) }
 

@@ -3,6 +3,7 @@ import json { Json }
 import ./board { Board, Work, has_a_mark }
 import ./hints { Hint }
 import ./puzzle { Puzzle }
+import ./scale { Note }
 import ./songbook { Song }
 
 // A song is thawed by ear if that took no written clues and no hints.
@@ -171,6 +172,22 @@ pub fn Progress.reveals_clues(self, song: Song, puzzle: Puzzle) -> Bool {
   claim result == (@shows_written(song, puzzle) or @board(song, puzzle).is_thawed())
 
   (@attempt(song).shows_written and @had_help(song)) or @board(song, puzzle).is_thawed()
+}
+
+// The chords of a song that the practice room may name, which are all of them or none. A song keeps
+// its award when it's frozen again, but its chords are then clues once more.
+pub fn Progress.chords_to_practice(self, song: Song, puzzle: Puzzle) -> List<List<Note>> {
+  spec is_thawed = @board(song, puzzle).is_thawed()
+  claim if @standing(song) is :thawed | :by_ear and (is_thawed or @shows_written(song, puzzle)) {
+    result == puzzle.clues.chords
+  } else {
+    result.is_empty()
+  }
+
+  // Practice spells out no chord in an attempt that could still win the star.
+  claim result.is_empty() or is_thawed or @had_help(song)
+
+  if @awards.has(song) and @reveals_clues(song, puzzle) { puzzle.clues.chords } else { [] }
 }
 
 pub fn Progress.take_hint(edit self, song: Song, puzzle: Puzzle) -> Hint? {

@@ -14,13 +14,14 @@ pub fn open_with(streaks: [(Drill, Int)]) -> BrowserTab {
   tab
 }
 
+pub fn song_button() -> Text { css("#this-song > button") }
 pub fn lesson_button(lesson: Lesson) -> Text { css("#lesson-{lesson.name}") }
 pub fn is_in_room(tab: BrowserTab) -> Bool { tab.count(css(".room")) == 1 }
 pub fn tallies(tab: BrowserTab) -> List<Text> { tab.texts(css(".lesson small")) }
 
 // The streaks above 0 that are drawn under the lessons.
 pub fn drawn_streaks(tab: BrowserTab) -> List<(Drill, Int)> {
-  expect tab.count(css(".sound")) == 33
+  expect tab.count(css(".lesson + .sounds .sound")) == 33
   Drill.all
     .map(drill => (drill, tab.count(css("#sound-{drill.name} .won"))))
     .filter(((_, streak)) => streak > 0)

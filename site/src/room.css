@@ -34,7 +34,7 @@ h2 { margin: 0 auto 0 0; }
 p { margin: 0; color: var(--frost); font-size: 0.9rem; }
 section { margin-top: 0.9rem; }
 
-.lesson {
+.lesson, .song {
   display: grid;
   grid-template-columns: 2.25rem 1fr auto auto;
   align-items: center;
@@ -47,10 +47,14 @@ section { margin-top: 0.9rem; }
   text-align: start;
 }
 
-.lesson:hover { background: var(--glass-edge); }
-.lesson:focus { outline: 2px solid var(--gold); outline-offset: 0; }
-.lesson small { color: var(--frost); }
+.lesson:hover, .song:not([aria-disabled="true"]):hover { background: var(--glass-edge); }
+.lesson:focus, .song:focus { outline: 2px solid var(--gold); outline-offset: 0; }
+small { color: var(--frost); }
 .picture { height: 2.25rem; }
+
+.song .picture { display: grid; place-items: center; color: var(--gold); font-size: 1.5rem; }
+cite { display: block; color: var(--frost); font-size: 0.85rem; font-style: normal; }
+#thaw-first { margin: 0.4rem 0.7rem 0; }
 
 .forget { margin-top: 1rem; }
 

@@ -10,7 +10,8 @@ import ./round { Round, question_count }
 import ./streaks
 import ./topic { Topic }
 
-pub view Room() {
+// `song` has no chords unless the open song's may be practiced.
+pub view Room(song_title: Str, song: Topic) {
   <dialog.Dialog
     class="room"
     aria-label="Practice room"
@@ -31,7 +32,11 @@ pub view Room() {
     <div class="floor">
       match practice.stage {
         :closed => {}
-        :choosing(suggested) => <Timetable suggested={suggested}/>
+        :choosing(suggested) => <Timetable
+          suggested={suggested}
+          song_title={song_title}
+          song={song}
+        />
         :asking(current) => <Question current={current}/>
         :over(finished) => <Summary finished={finished}/>
       }
@@ -52,11 +57,12 @@ action ask_to_forget() {
   if is_agreed { practice.forget() }
 }
 
-view Timetable(suggested: Topic) {
+view Timetable(suggested: Topic, song_title: Str, song: Topic) {
   <div class="timetable">
     <p>
       "Choose a lesson for ten questions, or press a sound to hear it. Get a sound right three times running, and it's known."
     </p>
+    <SongEntry title={song_title} song={song} is_suggested={suggested is :song(_)}/>
     for lesson in Lesson.all {
       topic = Topic.lesson(lesson)
       <section>
@@ -78,6 +84,33 @@ view Timetable(suggested: Topic) {
       <Icon name={icons.eraser}/>"Forget my practice"
     </button>
   </div>
+}
+
+view SongEntry(title: Str, song: Topic, is_suggested: Bool) {
+  live chords = song.drills()
+  live is_available = not @chords.is_empty()
+
+  <section id="this-song">
+    <button
+      class="plain song"
+      aria-disabled={not @is_available}
+      aria-describedby={if not @is_available { "thaw-first" }}
+      autofocus={is_suggested}
+      on.click={if @is_available { practice.begin(song) }}
+    >
+      <span class="picture"><Icon name={icons.music}/></span>
+      <span><b>{song.label()}</b><cite>{title}</cite></span>
+      if @is_available {
+        <small>{practice.learned.tally(song)}</small>
+        <Icon name={icons.arrow_right}/>
+      }
+    </button>
+    if @is_available {
+      <Sounds drills={@chords} id_prefix="song-sound"/>
+    } else {
+      <p id="thaw-first">"Thaw this song first."</p>
+    }
+  </section>
 }
 
 view Summary(finished: Round) {
@@ -103,13 +136,13 @@ view Summary(finished: Round) {
   </div>
 }
 
-view Sounds(drills: List<Drill>) {
+view Sounds(drills: List<Drill>, id_prefix: Literal = "sound") {
   <ul class="sounds">
     for drill in drills {
       streak = practice.learned.get(drill)
       <li>
         <button
-          id="sound-{drill.name}"
+          id="{id_prefix}-{drill.name}"
           class="plain sound"
           aria-label="Hear {lessons.names(drill.answer)}, streak {streak} of {streaks.known}"
           on.click={practice.hear(drill.answer)}
