@@ -164,6 +164,46 @@ test "a song that's frozen again can be practiced just while its clues are writt
   }
 }
 
+test "freezing the song in another tab takes its chords away, from the list, a question or the score" {
+  set_time_limit(120s)
+  tab = open_thawed()
+  other = open_tab("/")
+  tab.click("Practice")
+  for (answers, screen) in [(0, ".timetable"), (1, ".question"), (10, ".summary")] {
+    tab.focus(song_button())
+    if answers > 0 { tab.press("enter") }
+    for _ in 0..answers {
+      for key in ["2", "3", "enter", "enter"] { tab.press(key) }
+    }
+
+    expect tab.is_visible(css(screen))
+    freeze_again(other)
+    expect entry(tab) == ["First Frost", "Thaw this song first."] and listed(tab) == []
+    expect tab.is_focused(song_button()) and tab.count(css("#sound-re_mi .won")) == min(answers, 3)
+    thaw(other, 1)
+    expect listed(tab) == first_chords
+  }
+}
+
+test "a round goes on while another tab plays another song, and a lesson's outlasts a freeze" {
+  tab = open_thawed()
+  other = open_tab("/")
+  tab.click("Practice")
+  tab.click(song_button())
+  open_song(other, 2)
+  thaw(other, 2)
+  freeze_again(other)
+  answer(tab, :re_mi)
+  go_on(tab, :mi_la)
+  expect last_tickets() == [(:re_mi, 6), (:mi_la, 8), (:sol_la, 8)]
+
+  tab.click("Lessons")
+  begin(tab, :mi_la)
+  open_song(other, 1)
+  freeze_again(other)
+  expect heading(tab) == ["Question 1 of 10", "Two-note chords: 0 of 10 known"]
+}
+
 test "the entry fits across a phone, with the longest title" {
   set_time_limit(120s)
   tab = open_tab("/")
