@@ -76,7 +76,13 @@ view Lessons() {
     <p>
       <b>"Train your ear. "</b>
       "Practice plays you notes, whistles or chords to name, ten at a time, and asks most about the ones that you don't know yet. "
-      "Three right answers running make a sound known. It never costs a star."
+      "Three right answers running make a sound known. It never costs a star. "
+      "After Check, a tick marks a right pick, a cross a wrong one, and a ring what you missed."
+    </p>
+    <figure><Icon name={icons.music}/></figure>
+    <p>
+      <b>"Go back over a song. "</b>
+      "Once a song has thawed, choose This song's chords in Practice, to be asked about just those."
     </p>
   </div>
 }

@@ -20,6 +20,8 @@ test "the help explains the practice room, and lists its keys" {
   tab = open_tab("/")
   tab.click("How to play")
   expect tab.has_text(css(".lessons"), "Practice plays you notes, whistles or chords to name")
+  expect tab.has_text(css(".lessons"), "Once a song has thawed, choose This song's chords")
+  expect tab.has_text(css(".lessons"), "a ring what you missed")
   tab.click("Keys in the practice room")
   for words in ["do, or higher", "Play it again", "Leave the room"] { expect tab.is_visible(words) }
 }
