@@ -12,7 +12,8 @@ import ./topic { Topic }
 
 // `song` has no chords unless the open song's may be practiced.
 pub view Room(song_title: Str, song: Topic) {
-  live is_song_round = practice.stage is :asking(current) | :over(current) and current.topic is :song(_)
+  live is_song_round =
+    practice.stage is :asking(current) | :over(current) and current.topic is :song(_)
 
   // Another tab can freeze the song again, and a round would then go on naming its chords.
   task end_withdrawn_round {
