@@ -83,3 +83,20 @@ test "until Check, every question of a lesson looks the same" with Hat = RiggedH
     tab.click("Lessons")
   }
 }
+
+test "until Check, every question on a song's chords looks the same" with Hat = RiggedHat {} {
+  tab = open_with([(:re_mi, 3), (:mi_la, 1)])
+  player.thaw(tab, 1)
+  tab.click("Practice")
+  seen = [Drill.re_mi, :mi_la, :sol_la].map(drill => {
+    Hat.draw.answer_next(drill)
+    tab.click(pupil.song_button())
+    unpicked = signs(tab)
+    pupil.pick(tab, "mi la")
+    picked = signs(tab)
+    tab.click("Lessons")
+    (unpicked, picked)
+  })
+
+  expect seen[0] == seen[1] and seen[0] == seen[2] and seen[0].0 != seen[0].1
+}

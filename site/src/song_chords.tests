@@ -164,6 +164,20 @@ test "a song that's frozen again can be practiced just while its clues are writt
   }
 }
 
+test "a damaged save lists no chords for a song that has lost its work or its award" {
+  tab = open_thawed()
+  saved = tab.stored(:local, "icicle-choir") else panic("a thaw is saved")
+  tab.store(
+    :local,
+    "icicle-choir",
+    saved.replace(each(`"sol"`, `"by_ear"`), `"fa"`),
+    is_heard: false,
+  )
+  tab.reload()
+  tab.click("Practice")
+  expect entry(tab) == ["First Frost", "Thaw this song first."] and listed(tab) == []
+}
+
 test "freezing the song in another tab takes its chords away, from the list, a question or the score" {
   set_time_limit(120s)
   tab = open_thawed()
