@@ -148,7 +148,8 @@ Where the owner's rules don't say, the room works like this:
 - **Listen** sounds a note without placing it, and an ear plays your own row or column.
 - **Pencil** keeps candidates. The dashed tags keep what you think each chord and step is.
 - **Written clues** spells this song's clues out. **Hint** says where to look, and then why.
-- **Practice** trains your ear on single notes, whistles and chords, and never costs a star.
+- **Practice** trains your ear on single notes, whistles and chords, and never costs a star. Once a
+  song has thawed, **This song's chords** asks about just those.
 
 The songbook has 36 songs, from 3 rows of 2 to 6 rows of 4. Your work on each is saved in the
 browser. "How to play" lists the keys.
@@ -187,6 +188,9 @@ For any saved progress:
   that record.
 - **A thaw with no help on record always wins the star.** Only a hint, or turning on Written clues in
   a frozen song, puts help on record, and only against that song.
+- **A song's chords are released for practice** just when the songbook shows it as thawed, and its
+  grid is thawed or its Written clues are on. So they never are in an attempt that could still win the
+  star.
 - **A song's Written clues switch changes no other song.** It costs nothing on a thawed grid, and is
   off after "Freeze it again".
 - **A thawed grid is frozen again only after a yes** to a question. Its words are only tested.
@@ -206,12 +210,18 @@ For any round of practice, and any streaks:
   lets no view get at the question's score. What the views draw is only tested.
 - **An answer is right exactly when it has the notes or the whistle that were asked,** and so exactly
   when it has the same sounds as the question. Its missed and extra notes are the true ones.
+- **Each note or whistle gets the true mark:** right, wrong, missed or none. The shapes that are
+  drawn for those are only tested.
 - **Check gives a verdict just when the picks are as many as the sound needs, and once a question.**
   After that, no press changes the answer.
 - **Recording a verdict changes the asked sound's streak and no other:** up by one to at most 3, or
   back to 0. The page records only verdicts that Check gave. That it saves each once is only tested.
-- **A sound has 8, 6, 4 or 1 tickets in its lesson's draw,** by its streak, so none is ruled out.
-  That each question is a fair draw from the latest tickets is only tested.
+- **A song's list has the chord of each of its rows, and no other sound,** once each and in their
+  lesson's order. That's for any puzzle of 2 to 4 columns. That the room is given the open song's is
+  only tested.
+- **Each sound of a round's lesson or song has 8, 6, 4 or 1 tickets in its draw,** by its one streak,
+  so none is ruled out. No other sound has any. That each question is a fair draw from the latest
+  tickets is only tested.
 - **A round lists just the sounds that were missed,** once each.
 - **"Forget my practice" runs only after a yes,** and leaves every streak at 0.
 - **Of damaged streaks, each sound keeps the first that was read for it,** or else has 0, and they're
@@ -230,8 +240,9 @@ For any round of practice, and any streaks:
   screen, and keeps what they change, is only tested. So are Undo, Redo, "Start over", drawing the
   message about damage, and keeping the old text aside.
 - **At the practice room's door.** The compiler keeps the room's own modules from using the open
-  song (package.stet). They share the bell, the notes and the keyboard's module with it, so it's only
-  tested that practice leaves a song's save, Undo and hint as they were.
+  song (package.stet), and the page hands them its title and any released chords. They share the bell,
+  the notes and the keyboard's module with it, so it's only tested that practice leaves a song's save,
+  Undo and hint as they were.
 - **At the browser's storage.** Work, stars, streaks and the record of help can all be lost if a save
   fails, if their own part of it is damaged or its text is no longer JSON, if the browser crashes, or
   if two tabs save within a few milliseconds. Only the latest damaged text is kept aside, and only if
@@ -257,8 +268,11 @@ For any round of practice, and any streaks:
   (freezing.tests).
 - Each tune lasts under 15 seconds, and sings the rows and then the columns, each note in its place.
 - Every note, and every bell and bird of every song, makes one of the practice sounds (lessons.tests).
-- Until Check, the words, labels, colors and lights are the same for all of a lesson's sounds
-  (drawing.tests).
+- Until Check, the words, labels, colors and lights are the same for all of a lesson's sounds, and
+  for all of song 1's chords (drawing.tests).
+- Every song's list of chords matches its sheet (topic.tests). The entry's words, count, focus and
+  rounds, and that freezing the song in any tab takes them away (song_chords.tests).
+- The marks' shapes, and their names for a screen reader (badge.tests).
 - A round's wording, its score, the counts of known sounds and the fit on a phone (question.tests),
   the room's keys (room_keys.tests), and streaks in two tabs, against a plain count (saving.tests).
 - Junk in a streak costs nothing else, and damage to a song costs no streak (damage.tests).
@@ -275,7 +289,7 @@ For any round of practice, and any streaks:
 ### Checked as it runs
 
 - A clue's row or column has to be in the grid, and a tune has to have 2 to 4 columns.
-- A round's next question has to be from its own lesson, and follow a verdict.
+- Each question has to be from its round's own lesson or song, and the next has to follow a verdict.
 
 Nothing checks that it sounds pleasant, and nobody has listened to it yet.
 
@@ -298,11 +312,11 @@ The page is in site/src, and the script that listens to it is in test.
 | Part | Files |
 |-|-|
 | The rules | scale, clues, deduce, puzzle, songbook, board, hints, progress, salvage |
-| The rules of practice | lessons, round, streaks, hat (a port, at which tests choose the questions) |
+| The rules of practice | lessons, topic, round, streaks, hat (a port, at which tests choose the questions) |
 | The music, as plain data | score, rehearsal, tune, waves |
 | The sound | speaker (a port, which tests listen at), synth, playback |
 | The state | game, practice, keyboard |
-| The views | app, grid, icicle, callers, tags, controls, coach, contents, help, scenery, room, question |
+| The views | app, grid, icicle, callers, tags, controls, coach, contents, help, scenery, room, question, badge |
 
 It uses Stet's look, icons, dialog, tooltips, shortcuts and undo. It leaves out data_table and
 list_keys, since the grid is a game board with two directions and not a list of records, and a
