@@ -158,6 +158,8 @@ browser. "How to play" lists the keys.
 
 ### Proved
 
+Here a *score* is the list of sounds that the page asks its synthesizer to play.
+
 For any grid:
 
 - **A puzzle has exactly one answer.** In it, every row uses just the notes of its chord, once each,
@@ -167,51 +169,52 @@ For any grid:
 - **A whistle is true, and never leaks a pitch.** Its slides rise and fall as its own column does.
   Columns that rise and fall alike have the same score. Each slide starts and ends at least a
   semitone from every note of the scale, in any octave.
-- **Asking for a row's chord or a column's whistle performs the score made for that row or column.**
-- **Each sound in a score becomes a sine wave** that starts and ends on that sound's pitches, and
-  all of a beat's waves start together.
-- **An ear's score has just the notes that are on the board** in its row or column.
+- **Asking for a row's chord or a column's whistle plays that row's or column's score.**
+- **Each sound in a score becomes a sine wave** that starts and ends on that sound's pitches. The
+  waves that are made for one chord all start together.
+- **An ear button's score has just the notes that are on the board** in its row or column.
 - **The board counts as thawed exactly when it's full and obeys the clues.**
 - **A full grid's marked clues are exactly those that it breaks,** so a wrong one always has a mark.
   No clue is marked sooner.
 - **The board keeps each starting note,** whatever is pressed or has been saved.
 - **Tuning, penciling, guessing and clearing lose nothing else.** Each leaves every note, pencil note
   and guess in any other place as it was.
-- **A hint gives the right note for the right icicle.** It's about one that isn't right yet. Both
-  of its parts name that icicle, and its explanation ends with that icicle's note.
+- **A hint gives the right note for the right icicle.** It picks one that isn't right yet, and its
+  explanation ends with that icicle's note. That its words give the right row and column, and reach
+  the player unchanged, is only tested.
 
 For any saved progress:
 
-- **A star takes no hints and no written clues.** The page can't get a hint without its being
-  recorded as help, and a frozen song's clues aren't released for drawing until they're recorded as
-  help. No attempt with help on record wins a star, and only freezing a thawed song again clears
-  that record.
+- **A star takes no hints and no written clues.** A hint, or a frozen song's written clues, is put on
+  record as help before it may be shown. No attempt with help on record wins a star, and the only
+  action that clears the record is "Freeze it again".
 - **A thaw with no help on record always wins the star.** Only a hint, or turning on Written clues in
   a frozen song, puts help on record, and only against that song.
-- **A song's chords are released for practice** just when the songbook shows it as thawed, and its
-  grid is thawed or its Written clues are on. So they never are in an attempt that could still win the
-  star.
+- **A song's chords can't be practiced in an attempt that could still win the star.** They're offered
+  exactly when the songbook shows the song as thawed, and either its grid is thawed now or its Written
+  clues are on.
 - **A song's Written clues switch changes no other song.** It costs nothing on a thawed grid, and is
   off after "Freeze it again".
 - **A thawed grid is frozen again only after a yes** to a question. Its words are only tested.
 - **No award is ever taken away or lowered,** and recording a move never changes a thawed grid.
 - **Only a move or "Freeze it again" changes a song's work.** Help and changing song never do.
-- **A move is never saved over work that its tab hasn't seen.** A tab that has missed a save drops
-  that one move, and shows the newer work.
+- **A move is never saved over work that its tab hasn't seen.** If another tab has changed that song's
+  work, the move is dropped.
 - **A song that has never thawed counts as begun just when it has a note, a pencil note or a guess.**
-- **Of a damaged save, each song keeps the work, help and award that were read for it,** and gets no
-  others. Reading those parts out of the text is only tested.
-- **Text that can't be read whole is marked as damaged,** and only dismissing that clears the mark.
+- **In a damaged save, each song keeps the first work and record of help that were read for it,** and
+  its best award. So if damage gives one song another's number, it can replace that song's work and
+  record of help.
+- **A save that's found to be damaged stays marked as damaged** until the message is dismissed.
 
 For any round of practice, and any streaks:
 
-- **A round looks the same whichever sound is asked, until it's checked.** All of a lesson's
-  questions light the same singer for the same time, and no two have the same sounds. The compiler
-  lets no view get at the question's score. What the views draw is only tested.
-- **An answer is right exactly when it has the notes or the whistle that were asked,** and so exactly
-  when it has the same sounds as the question. Its missed and extra notes are the true ones.
-- **Each note or whistle gets the true mark:** right, wrong, missed or none. The shapes that are
-  drawn for those are only tested.
+- **Until Check, a round looks the same whichever sound is asked.** All of a lesson's questions light
+  the same picture for the same time, and no two sound alike. The code that draws the room can't get
+  at the question's score.
+- **An answer is right exactly when it has the notes or the whistle that were asked,** and its missed
+  and extra notes are the true ones. That a question sounds like its name, so that "higher" really
+  rises and "do" is a song's do, is only tested.
+- **Each note or whistle gets the true mark:** right, wrong, missed or none.
 - **Check gives a verdict just when the picks are as many as the sound needs, and once a question.**
   After that, no press changes the answer.
 - **Recording a verdict changes the asked sound's streak and no other:** up by one to at most 3, or
@@ -219,36 +222,37 @@ For any round of practice, and any streaks:
 - **A song's list has the chord of each of its rows, and no other sound,** once each and in their
   lesson's order. That's for any puzzle of 2 to 4 columns. That the room is given the open song's is
   only tested.
-- **Each sound of a round's lesson or song has 8, 6, 4 or 1 tickets in its draw,** by its one streak,
-  so none is ruled out. No other sound has any. That each question is a fair draw from the latest
-  tickets is only tested.
+- **Every sound of a round's lesson or song can come up, and no other can.** Its weight is 8, 6, 4 or
+  1, by its one streak. That each question is a fair draw by the latest weights is only tested.
 - **A round lists just the sounds that were missed,** once each.
-- **"Forget my practice" runs only after a yes,** and leaves every streak at 0.
-- **Of damaged streaks, each sound keeps the first that was read for it,** or else has 0, and they're
-  marked as damaged until that's dismissed. Reading them out of the text is only tested.
+- **"Forget my practice" runs only after a yes.** Forgetting leaves every streak at 0.
+- **In a damaged save, each sound keeps the first streak that was read for it,** or else has 0. The
+  save stays marked as damaged until the message is dismissed.
 
 ### Where the proofs stop
 
 - **At the screen.** No claim says what a view draws, or which number a button passes. So it's only
-  tested that a bell asks for its own row of the open song, that the tags show no clue before it's
-  released, and that a hint goes once it may no longer be true.
+  tested that a bell asks for its own row of the open song, that no clue or practice answer is shown
+  too soon, that each mark has its own shape, and that a hint goes once it may no longer be true.
 - **At the speaker.** It's only tested that a performed score reaches the synthesizer, that cents
   become the right frequencies, that each sound is loud enough to hear, that beats start on time,
   and that nothing else is heard.
-- **At the saved progress.** The star's claims cover every method of `Progress`, including any
-  that's added later. That the page passes them the open song, its puzzle and the work on the
-  screen, and keeps what they change, is only tested. So are Undo, Redo, "Start over", drawing the
-  message about damage, and keeping the old text aside.
+- **Between a button and its rule.** The rules for stars and streaks are proved, and cover any method
+  that's added to `Progress` or `Streaks` later. It's only tested that each button, such as "Forget my
+  practice", applies its rule, to the right song and work, and saves the result. So are Undo, Redo
+  and "Start over".
+- **At reading a save.** Noticing damage, picking out the parts that can be read, showing the message
+  and keeping the old text aside are only tested. A part that's missing altogether counts as empty,
+  with no message.
 - **At the practice room's door.** The compiler keeps the room's own modules from using the open
-  song (package.stet), and the page hands them its title and any released chords. They share the bell,
-  the notes and the keyboard's module with it, so it's only tested that practice leaves a song's save,
-  Undo and hint as they were.
+  song (package.stet), and the page hands them just its title and any chords that may be practiced.
+  They share the bell, the notes and the keyboard's module with it, so it's only tested that practice
+  leaves a song's save, Undo and hint as they were.
 - **At the browser's storage.** Work, stars, streaks and the record of help can all be lost if a save
-  fails, if their own part of it is damaged or its text is no longer JSON, if the browser crashes, or
-  if two tabs save within a few milliseconds. Only the latest damaged text is kept aside, and only if
-  there's room. Anyone can edit their own storage.
-- **At searching.** Claims are about calls that return. That composing a song or looking for a hint
-  ever succeeds is only tested. The reasons in a hint's explanation are only tested too.
+  fails or is damaged, if the browser crashes, or if two tabs save within a few milliseconds. Only the
+  latest damaged text is kept aside, and only if there's room. Anyone can edit their own storage.
+- **At searching.** That composing a song or looking for a hint always finishes is only tested. So are
+  the reasons in a hint's explanation.
 - The claims about what the page calls rest on Stet's experimental model of a page.
 
 ### Only tested
