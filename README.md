@@ -11,17 +11,9 @@ It's written in Stet, whose web pages are experimental. It has only been tried i
     stet prove             # proves its claims
     stet release           # writes the site to site/dist
 
-## A question for the owner
-
-**Should "This song's chords" list a song that has been frozen again?** The songbook still shows it as
-thawed, so the ticket says yes. But practice must reveal none of a song's clues, and the list would
-spell its chords out during an attempt that can still win the star. That rule is kept: the entry says
-"Thaw this song first." until the song thaws again, except while its Written clues are on, when it
-has nothing to reveal.
-
 ## Stars, freezing again and saves
 
-These must always hold:
+These must always hold, within the limits that end this section:
 
 - A player loses a song's star only by asking for a hint or written clues in that song, and an
   attempt with either never wins one.
@@ -62,6 +54,12 @@ The owner has accepted these limits:
 - A browser's crash may lose the last moves.
 - Help is given even when it can't be saved.
 - A reload opens the song that any tab chose last.
+- Damage that turns one song's number into another's can move or replace its work, help or award.
+  That's an exception to the rules about damage and stars.
+- A part of a save that's missing altogether counts as empty, with no message.
+- A change of song in another tab ends Undo, even after "Start over".
+- Keys go by the character that's typed, so some layouts need Shift or lack a key.
+- On a phone, the room may open scrolled past "This song's chords".
 
 ## The practice room
 
@@ -89,6 +87,11 @@ alone, and one that's in two rows comes no more often for that. Its questions an
 own name and count, "Another round" is of the same kind, and "Lessons" goes back with the focus on
 it. Nothing more is saved for it.
 
+**A song that's frozen again lists no chords until it thaws,** except while its Written clues are on,
+even if it has its star. If another tab freezes the song again, or hides its clues, a round of its
+chords ends as if "Lessons" had been pressed. A thawed grid whose award was lost to damage isn't
+thawed in the songbook, so it has to be thawed again before its chords are listed.
+
 **A round is ten questions from one lesson, or from the song's chords.** Each plays once by itself,
 and "Play it again" is free. Pressing a note or a whistle sounds it, and picks or unpicks it. In
 Notes and Whistles a new pick replaces the old. "Check" works only with one pick, or for a chord, as
@@ -100,7 +103,8 @@ notes from low to high. Notes still sound, but the answer can't change. The roun
 and each missed sound, listed once and playable, and offers another round.
 
 **Check marks the notes or whistles, by shape as well as color.** A right pick has a tick, a wrong
-pick has a cross, and one that was missed has a ring. "Next" clears the marks.
+pick has a cross, and one that was missed has a ring. "Next" clears the marks. Until Check, each
+picked note wears the same small white tick.
 
 **Each sound has a streak,** from 0 to 3. A right answer adds one, up to 3, where the sound is known,
 and a wrong one makes it 0. Each lesson shows how many are known, and outside a round, its sounds and
@@ -131,14 +135,6 @@ In detail:
 - A second press unpicks a whistle, as it does a note. A whistle cuts off the question, as one clue
   does another, and a note rings over it.
 - The question in Notes comes from an icicle with no note, since a color would give it away.
-
-Where the owner's rules don't say, the room works like this:
-
-- If another tab freezes the song again, or hides its clues, a round of its chords ends as if
-  "Lessons" had been pressed.
-- A thawed grid whose award was lost to damage isn't thawed in the songbook, so it has to be thawed
-  again before its chords are listed.
-- Until Check, each picked note still wears the same small white tick.
 
 ## How to play
 
@@ -242,8 +238,7 @@ For any round of practice, and any streaks:
   practice", applies its rule, to the right song and work, and saves the result. So are Undo, Redo
   and "Start over".
 - **At reading a save.** Noticing damage, picking out the parts that can be read, showing the message
-  and keeping the old text aside are only tested. A part that's missing altogether counts as empty,
-  with no message.
+  and keeping the old text aside are only tested.
 - **At the practice room's door.** The compiler keeps the room's own modules from using the open
   song (package.stet), and the page hands them just its title and any chords that may be practiced.
   They share the bell, the notes and the keyboard's module with it, so it's only tested that practice
