@@ -6,8 +6,9 @@ import unittest
 
 sys.dont_write_bytecode = True
 
+from studio.browser import open_browser
 from studio.hearing import SILENCE, loudness, onset, phrases, tones
-from studio.recording import open_studio
+from studio.recording import Studio
 
 SCALE = {"do": 0, "re": 200, "mi": 400, "sol": 700, "la": 900}
 
@@ -162,5 +163,6 @@ class Listening(unittest.TestCase):
         self.assertLess(loudness(studio.record(presses, 2.0), 0.0, 2.0), 1.0)
 
 
-with open_studio(os.environ["SITE"]) as studio:
+with open_browser(os.environ["SITE"]) as browser:
+    studio = Studio(browser)
     unittest.main()

@@ -1,0 +1,37 @@
+"""One tab on the built page, with storage of its own."""
+import json
+
+
+class Tab:
+    def __init__(self, browser, song=1, scripts=()):
+        """Opens the song afresh. The scripts run before the page does."""
+        self.browser = browser
+        self.context = browser.call("Target.createBrowserContext")["browserContextId"]
+        made = browser.call("Target.createTarget", url="about:blank", browserContextId=self.context)
+        attached = browser.call("Target.attachToTarget", targetId=made["targetId"], flatten=True)
+        self.session = attached["sessionId"]
+        self.call("Page.enable")
+        for source in [saving("icicle-choir", {"last_song": song}), *scripts]:
+            self.call("Page.addScriptToEvaluateOnNewDocument", source=source)
+        self.call("Page.navigate", url=browser.address)
+
+    def __enter__(self):
+        return self
+
+    def __exit__(self, *_):
+        self.browser.call("Target.disposeBrowserContext", browserContextId=self.context)
+
+    def call(self, method, **params):
+        return self.browser.call(method, self.session, **params)
+
+    def run(self, function, *arguments):
+        """Calls a function of one of the scripts, and waits for its result."""
+        source = f"{function}(...{json.dumps(arguments)})"
+        options = {"awaitPromise": True, "returnByValue": True}
+        reply = self.call("Runtime.evaluate", expression=source, **options)
+        return reply["result"].get("value")
+
+
+def saving(key, value):
+    """A script that puts this in the page's storage."""
+    return f"localStorage.setItem({json.dumps(key)}, {json.dumps(json.dumps(value))})"
