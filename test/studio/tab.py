@@ -31,6 +31,12 @@ class Tab:
         reply = self.call("Runtime.evaluate", expression=source, **options)
         return reply["result"].get("value")
 
+    def resize(self, width, height, has_touch=False):
+        """With a mouse, a scroll bar takes some of the width."""
+        size = {"width": width, "height": height, "deviceScaleFactor": 1}
+        self.call("Emulation.setDeviceMetricsOverride", mobile=has_touch, **size)
+        self.call("Emulation.setTouchEmulationEnabled", enabled=has_touch)
+
 
 def saving(key, value):
     """A script that puts this in the page's storage."""

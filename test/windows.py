@@ -1,0 +1,48 @@
+#!/usr/bin/env python3
+"""Measures each screen of the built page in many windows, with a mouse and with touch.
+
+The page tests' Chromium has no scroll bars, and those take room that a small window may need.
+"""
+import os
+import random
+import sys
+import unittest
+
+sys.dont_write_bytecode = True
+
+from studio.browser import open_browser
+from studio.screens import SCREENS, open_screen
+
+# The smallest window, those on each side of a change in layout, and others at random.
+WIDTHS = [320, 353, 567, 568, 641, 960, 961]
+HEIGHTS = [200, 330, 432, 970]
+chance = random.Random(1)
+WINDOWS = [(width, height) for width in WIDTHS for height in HEIGHTS] + [
+    (int(320 * 8 ** chance.random()), int(200 * 7 ** chance.random())) for _ in range(14)
+]
+
+
+def faults(tab):
+    yield from (f"{name} is too narrow" for name in tab.run("narrowerThan", 32, ".icicle, .bird"))
+    yield from (f"{name} is out of reach" for name in tab.run("outOfReach"))
+
+
+class Windows(unittest.TestCase):
+    def test_every_screen_can_be_used_in_every_window(self):
+        for name, (song, presses) in SCREENS.items():
+            with self.subTest(name), open_screen(browser, song, presses) as tab:
+                self.expect_none(faults, tab)
+
+    def expect_none(self, find_faults, tab):
+        found = []
+        for pointer in ["a mouse", "touch"]:
+            for width, height in WINDOWS:
+                tab.resize(width, height, has_touch=pointer == "touch")
+                if fault := next(find_faults(tab), None):
+                    found.append(f"At {width} by {height} with {pointer}, {fault}.")
+        if found:
+            self.fail("\n".join([f"{len(found)} of {2 * len(WINDOWS)} windows fail.", *found[:5]]))
+
+
+with open_browser(os.environ["SITE"]) as browser:
+    unittest.main()
