@@ -64,6 +64,14 @@ button {
 }
 
 /* An icicle that a hint or an arrow key reaches has to scroll clear of the desk, at its tallest. */
-@media (max-width: 60rem) and (orientation: portrait) {
+@media (max-width: 60rem) and (orientation: portrait), (width < 35.5rem) {
   html { scroll-padding-bottom: 19rem; }
 }
+
+@media (width < 35.5rem) and (height < 27rem) {
+  html { scroll-padding-bottom: 0; }
+  html:has(.tone-hint) { scroll-padding-bottom: min(9.5rem, 100dvh - 4.5rem); }
+}
+
+/* The song's scroll bar would lie over the edge of the practice room. */
+html:has(.room) { overflow: hidden; }

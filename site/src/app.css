@@ -138,8 +138,14 @@ h2 {
   h1 { font-size: 0.95rem; }
 }
 
-/* A phone on its side has no height to spare, so the desk goes back beside the grid. */
-@media (max-width: 60rem) and (orientation: landscape) {
+/* A phone on its side has no height to spare, so the desk goes back beside the grid, if both fit. */
+@media (35.5rem <= width <= 60rem) and (orientation: landscape) {
   main { grid-template: "title title" auto "stage desk" 1fr / minmax(0, 1fr) 17rem; column-gap: 0; }
   .desk { align-self: end; }
+}
+
+/* Here the desk would cover the grid, so it waits below, and only a hint's words stay in sight. */
+@media (width < 35.5rem) and (height < 27rem) {
+  .desk { position: static; }
+  .desk:has(:global(.tone-hint)) { position: sticky; bottom: -10.1rem; }
 }

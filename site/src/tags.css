@@ -62,6 +62,7 @@ b {
   color: var(--ink);
 }
 
-@media (max-width: 23rem) {
+@container (max-width: 22.2rem) {
+  .step { padding-inline: 0.15em; }
   .step :global(svg) { display: none; }
 }

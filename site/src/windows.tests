@@ -1,5 +1,5 @@
 // The page in any window of at least 320 by 200. Song 1's answer is mi la, mi re, sol la.
-import test_tabs { BrowserTab, css, open_blank_tab }
+import test_tabs { BrowserTab, css, open_blank_tab, wait }
 import ./player { Ear, icicle, look_up, open_song }
 import ./speaker { Speaker }
 
@@ -52,5 +52,21 @@ test "every icicle, bird, bell and note of song 36 can be clicked in a zoomed wi
   for name in ["do", "re", "mi", "sol", "la"] {
     player.press_note(tab, name)
     expect player.drawn_notes(tab).ends_with(name)
+  }
+}
+
+test "where the notes wait below the grid, Hint shows both its icicle and its words" {
+  set_time_limit(120s)
+  (width, height, pointer) = each((320, 200, Pointer.mouse), (390, 380, :touch))
+  tab = open_window(width, height, pointer)
+  open_song(tab, 30)
+  for _ in 0..2 {
+    tab.click("Hint")
+    wait(1s)
+    (chosen, words) = (tab.bounding_box(icicle(3, 1)), tab.bounding_box(css("#coach")))
+
+    // A page scrolls by whole pixels.
+    expect chosen.y > -1.0 and chosen.y + chosen.height <= words.y
+    expect words.y + words.height <= F64(height)
   }
 }
