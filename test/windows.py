@@ -27,11 +27,21 @@ def faults(tab):
     yield from (f"{name} is out of reach" for name in tab.run("outOfReach"))
 
 
+def help_under_close(tab):
+    for opener in ["Practice", "Songbook", "How to play"]:
+        for name in tab.run("underClose", opener, ["Written clues", "Hint"]):
+            yield f"the Close of {opener} can be over {name}"
+
+
 class Windows(unittest.TestCase):
     def test_every_screen_can_be_used_in_every_window(self):
         for name, (song, presses) in SCREENS.items():
             with self.subTest(name), open_screen(browser, song, presses) as tab:
                 self.expect_none(faults, tab)
+
+    def test_no_close_is_ever_over_a_control_that_costs_a_star(self):
+        with open_screen(browser, 36, []) as tab:
+            self.expect_none(help_under_close, tab)
 
     def expect_none(self, find_faults, tab):
         found = []

@@ -1,5 +1,6 @@
 // Closing something once too often never costs a star.
-import test_tabs { BrowserTab, css, open_tab, wait }
+import random
+import test_tabs { BoundingBox, BrowserTab, css, open_tab, wait }
 import ./player { Ear, look_up, thaw }
 import ./speaker { Speaker }
 
@@ -39,4 +40,50 @@ test "a second click where Close was costs no star, and the switch still takes o
   expect tab.is_checked("Written clues")
   thaw(tab, 2)
   expect look_up(tab, 1) == ["2 of 36 thawed, 1 by ear", "1. First Frost, thawed by ear"]
+}
+
+// A click there may choose a song, or close the dialog by being outside it.
+test "a click that closes a dialog right over Hint or the switch can be repeated at no cost" {
+  set_time_limit(120s)
+  tab = open_tab("/")
+  tab.set_frame_rate(4)
+  (control, opener) = (each("Written clues", "Hint"), each("Songbook", "How to play"))
+  var rng = random.new(1), closings = 0
+  while closings < 3 {
+    tab.resize(rng.between(320, 1900), rng.between(600, 1000))
+    box = tab.bounding_box(control)
+    tab.click(opener)
+    wait(1s)
+    frame = tab.bounding_box(css("dialog"))
+    (x, y) = (box.x + box.width * rng.float(), box.y + box.height * rng.float())
+    tab.point_at(css("dialog"), x - frame.x, y - frame.y)
+    click_here(tab)
+    if tab.count(css("dialog")) == 0 {
+      closings += 1
+      click_here(tab)
+    }
+
+    tab.press("escape")
+    expect not has_had_help(tab)
+  }
+
+  // Someone who meant it only has to click again.
+  click_here(tab)
+  expect has_had_help(tab)
+}
+
+test "a second click where Freeze it was doesn't cost the fresh attempt its star" {
+  set_time_limit(120s)
+  tab = open_tab("/")
+  tab.resize(320, 200)
+  thaw(tab, 1)
+  tab.click("Freeze it again")
+  wait(1s)
+  button = tab.bounding_box("Freeze it")
+  (x, y) = (button.x + 10.0, button.y + button.height - 10.0)
+  tab.point_at("Freeze it", x - button.x, y - button.y)
+  click_here(tab)
+  expect tab.bounding_box("Hint").overlaps(BoundingBox { x, y, width: 1.0, height: 1.0 })
+  click_here(tab)
+  expect not has_had_help(tab)
 }

@@ -20,8 +20,8 @@ async function press(name) {
 }
 
 // Scrolls from the top to the bottom, a little at a time.
-function* scrolling(layer = front()) {
-  const scroller = layer.querySelector(":scope > .floor") ?? layer
+function* scrolling() {
+  const scroller = front().querySelector(":scope > .floor") ?? front()
   const end = scroller.scrollHeight - scroller.clientHeight
   for (let top = 0; top < end + 12; top += 12) yield (scroller.scrollTop = top)
 }
@@ -48,6 +48,26 @@ function outOfReach() {
   ]
   for (const _ of scrolling()) left = left.filter(([it, measure]) => !isClear(it, measure()))
   return left.map(([it]) => nameOf(it))
+}
+
+// Every place where these controls can be, as the player scrolls.
+function placesOf(names) {
+  const wanted = controls().filter(it => names.includes(nameOf(it)))
+  if (wanted.length !== names.length) throw new Error(`the page lacks one of ${names}`)
+  return [...scrolling().flatMap(() => wanted.map(it => [nameOf(it), it.getBoundingClientRect()]))]
+    .filter(([_, box]) => box.bottom > 0 && box.top < innerHeight)
+}
+
+// Opens a dialog and closes it. Gives those of the controls that its Close could have been over.
+async function underClose(opener, names) {
+  await press(opener)
+  const closes = placesOf(["Close"])
+  await press("Close")
+  const overlap = (a, b) =>
+    a.left < b.right && b.left < a.right && a.top < b.bottom && b.top < a.bottom
+  return placesOf(names)
+    .filter(([_, box]) => closes.some(([_, close]) => overlap(box, close)))
+    .map(([name]) => name)
 }
 
 function narrowerThan(width, selector) {
