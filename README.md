@@ -17,6 +17,7 @@ These must always hold, within the limits that end this section:
 
 - A player loses a song's star only by asking for a hint or written clues in that song, and an
   attempt with either never wins one.
+- Closing something once too often never costs a star.
 - A finished grid is cleared only after the player has agreed to it.
 - Damage to one song's saved work never costs another song's work, or any award that can be read.
 
@@ -24,6 +25,9 @@ These must always hold, within the limits that end this section:
 it again". It's saved with its song, and shows in any tab on that song. Turning it on in a frozen
 song costs that attempt's star, and turning it off doesn't give that back. On a thawed grid it costs
 nothing, then or later. In an older save every switch starts off, and help on record stays on record.
+
+**No Close is ever over Written clues or Hint,** at any size. So a second click where one was costs
+nothing, however late it comes, and the switch still takes one press, and doesn't ask.
 
 **"Freeze it again" asks first.** It says that the grid and its pencil notes will be cleared, and
 that the songbook keeps the award, and offers "Keep it" and "Freeze it". The focus starts on "Keep

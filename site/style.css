@@ -35,6 +35,7 @@ body {
 
 dialog header {
   display: flex;
+  flex-wrap: nowrap;
   align-items: start;
   justify-content: space-between;
 }

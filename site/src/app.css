@@ -11,22 +11,21 @@
 
 header {
   display: flex;
-  flex-wrap: wrap;
   align-items: center;
   gap: 0.25rem;
   padding: 0.75rem 1.5rem;
 }
 
 h1 {
-  margin: 0 auto 0 0;
+  margin: 0 clamp(0rem, 25vw - 5.6rem, 1.5rem) 0 0;
   font-size: 1.6rem;
   font-weight: 400;
   font-style: italic;
-  white-space: nowrap;
 }
 
+/* The switch costs a star, so it keeps to the left, and every dialog has its Close on the right. */
 header label {
-  margin-inline-end: 0.5rem;
+  margin-inline-end: auto;
   white-space: nowrap;
 }
 
@@ -100,7 +99,7 @@ h2 {
 @media (max-width: 60rem) {
   .page { --around-grid: 27rem; }
   header { padding: 0.4rem 0.4rem 0 0.9rem; }
-  header label { gap: 0.35rem; margin: 0; font-size: 0.8rem; }
+  header label { gap: 0.35rem; font-size: 0.8rem; }
   header button { padding-inline: 0.5rem; }
   h1 { font-size: 1.15rem; }
 
