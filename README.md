@@ -27,7 +27,9 @@ song costs that attempt's star, and turning it off doesn't give that back. On a 
 nothing, then or later. In an older save every switch starts off, and help on record stays on record.
 
 **No Close is ever over Written clues or Hint,** at any size. So a second click where one was costs
-nothing, however late it comes, and the switch still takes one press, and doesn't ask.
+nothing, however late it comes, and the switch still takes one press, and doesn't ask. A dialog
+also closes at a click on a song, on an answer or outside it. If the very next click is within 12
+pixels of that one, and lands on Written clues or Hint, it does nothing.
 
 **"Freeze it again" asks first.** It says that the grid and its pencil notes will be cleared, and
 that the songbook keeps the award, and offers "Keep it" and "Freeze it". The focus starts on "Keep

@@ -19,6 +19,7 @@ import ./round
 import ./scenery { Scenery }
 import ./songbook
 import ./speaker { Speaker }
+import ./stray
 import ./streaks
 import ./synth { Synth }
 
@@ -47,11 +48,11 @@ var overlay: Overlay? = none
 view Page() {
   <div class="page" on.keydown={keyboard.handle(event)}>
     <Scenery is_dawn={game.is_thawed}/>
-    <div>
+    <div on.pointerup={stray.note_press_on_page()}>
       <TopBar/>
       if game.progress_made.was_damaged or practice.learned.was_damaged { <DamageNotice/> }
     </div>
-    <main>
+    <main on.pointerup={stray.note_press_on_page()}>
       <hgroup>
         <p>"Song {game.song} of {songbook.song_count}"</p>
         <h2>{songbook.title(game.song)}</h2>
@@ -59,12 +60,14 @@ view Page() {
       <div class="stage"><Grid/></div>
       <Desk/>
     </main>
-    if @overlay == some(:songbook) { <Contents on.close={@overlay = none}/> }
-    if @overlay == some(:help) { <Help on.close={@overlay = none}/> }
-    if practice.stage is not :closed {
-      <Room song_title={songbook.title(game.song)} song={:song(game.chords_to_practice)}/>
-    }
-    <dialog.ConfirmDialog/>
+    <div on.pointerup={stray.note_press_in_dialog(event)}>
+      if @overlay == some(:songbook) { <Contents on.close={@overlay = none}/> }
+      if @overlay == some(:help) { <Help on.close={@overlay = none}/> }
+      if practice.stage is not :closed {
+        <Room song_title={songbook.title(game.song)} song={:song(game.chords_to_practice)}/>
+      }
+      <dialog.ConfirmDialog/>
+    </div>
     <tooltips.Tooltips/>
   </div>
 }
@@ -77,6 +80,7 @@ view TopBar() {
         type="checkbox"
         role="switch"
         checked={game.shows_written}
+        on.click={if stray.is_stray(event) { event.prevent_default() }}
         on.change={game.show_written(checked)}
       />
       "Written clues"

@@ -55,7 +55,9 @@ test "a click that closes a dialog right over Hint or the switch can be repeated
     tab.click(opener)
     wait(1s)
     frame = tab.bounding_box(css("dialog"))
-    (x, y) = (box.x + box.width * rng.float(), box.y + box.height * rng.float())
+
+    // This keeps clear of a button's round corners, which aren't part of it.
+    (x, y) = (box.x + box.width * rng.float(), box.y + box.height / 2.0)
     tab.point_at(css("dialog"), x - frame.x, y - frame.y)
     click_here(tab)
     if tab.count(css("dialog")) == 0 {

@@ -7,6 +7,7 @@ import ./playback
 import ./round { Verdict }
 import ./scale { Note }
 import ./songbook { Song }
+import ./stray
 
 // Only the practice room has picks and a verdict.
 pub view Notes(on.press: Note, picked: List<Note>? = none, verdict: Verdict? = none) {
@@ -54,7 +55,7 @@ pub view Tools() {
       <Icon name={icons.redo_2}/>"Redo"
     </button>
     <button class="ghost" on.click={game.clear()}><Icon name={icons.eraser}/>"Clear"</button>
-    <button class="ghost" on.click={game.ask_for_hint()}>
+    <button class="ghost" on.click={if not stray.is_stray(event) { game.ask_for_hint() }}>
       <Icon name={icons.lightbulb}/>"Hint"
     </button>
     <button class="ghost" on.click={game.start_over()}>
