@@ -1,10 +1,8 @@
 """The page's screens, and the presses that lead to each."""
 import pathlib
 
-from .tab import Tab
+from .tab import Tab, saving
 
-# Nothing moves, so that a screen can be measured at once.
-STILL = {"name": "prefers-reduced-motion", "value": "reduce"}
 INSPECTOR = (pathlib.Path(__file__).parent / "inspector.js").read_text()
 
 THAW_FIRST_SONG = [
@@ -32,9 +30,8 @@ SCREENS = {
 }
 
 
-def open_screen(browser, song, presses):
-    tab = Tab(browser, song, [INSPECTOR])
-    tab.call("Emulation.setEmulatedMedia", features=[STILL])
-    for name in ["icicle-0-0", *presses]:
-        tab.run("press", name)
+def open_screen(browser, song, presses, streaks=()):
+    tab = Tab(browser, song, [INSPECTOR, saving("icicle-choir-practice", {"streaks": streaks})])
+    tab.set_theme(None)
+    tab.run("press", "icicle-0-0", *presses)
     return tab

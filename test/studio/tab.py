@@ -37,6 +37,14 @@ class Tab:
         self.call("Emulation.setDeviceMetricsOverride", mobile=has_touch, **size)
         self.call("Emulation.setTouchEmulationEnabled", enabled=has_touch)
 
+    def set_theme(self, forced):
+        """That's "light", "dark" or None. Nothing moves, so the page can be measured at once."""
+        media = {"prefers-reduced-motion": "reduce"}
+        if forced:
+            media |= {"forced-colors": "active", "prefers-color-scheme": forced}
+        features = [{"name": name, "value": value} for name, value in media.items()]
+        self.call("Emulation.setEmulatedMedia", features=features)
+
 
 def saving(key, value):
     """A script that puts this in the page's storage."""
