@@ -14,6 +14,17 @@ THEMES = ["light", "dark"]
 # This is the contrast that WCAG asks of anything that shows a state.
 PLAIN = 3
 
+# Each is the presses that lead to an element, the element, and those that then change its state.
+STATES = {
+    "a picked note": (CHORD_QUESTION, ".room [data-note=re]", ["re"]),
+    "a picked whistle": (["Practice", "lesson-whistles"], ".whistles button", ["higher"]),
+    "a checked note": (CHORD_QUESTION + ["do", "mi", "sol"], ".room [data-note=do]", ["Check"]),
+    "the chosen icicle": ([], "#icicle-1-1", ["icicle-1-1"]),
+    "the chosen slate": ([], "#slate-1", ["slate-1"]),
+    "the chosen mode": (["Listen"], ".modes button", ["Tune"]),
+    "the open song": (["Songbook"], "#song-3", ["song-3", "Songbook"]),
+}
+
 
 def open_tab(presses):
     tab = open_screen(browser, 1, presses, streaks=[["do", 3], ["re", 1]])
@@ -78,6 +89,13 @@ class Themes(unittest.TestCase):
             )
             for pair in [(tick, ring), (tick, cross), (ring, cross), (second_ring, second_cross)]:
                 self.expect_plain(tab, *pair)
+
+    def test_each_state_is_as_plain_as_without_a_theme(self):
+        for name, (presses, selector, change) in STATES.items():
+            with self.subTest(name), open_tab(presses) as tab:
+                before = themed_pictures(tab, selector, margin=8)
+                tab.run("press", *change)
+                self.expect_plain(tab, before, themed_pictures(tab, selector, margin=8))
 
     def expect_plain(self, tab, one, other):
         """With a theme, these are at least half as far apart as without."""
