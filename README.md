@@ -83,6 +83,7 @@ These must always hold:
 
 - Until Check is pressed, only the sound tells the answer. No word, light, count or screen reader's
   label does.
+- With or without a high-contrast theme, the room shows nothing of the song's grid.
 - An answer is called right exactly when it's the sound that played, and it changes that sound's
   streak alone, once.
 - Practice never changes a song's work, help or star, and reveals none of its clues.
@@ -121,6 +122,8 @@ and each missed sound, listed once and playable, and offers another round.
 **Check marks the notes or whistles, by shape as well as color.** A right pick has a tick, a wrong
 pick has a cross, and one that was missed has a ring. "Next" clears the marks. Until Check, each
 picked note wears the same small white tick.
+
+**With a high-contrast theme,** light or dark, streaks, picks and marks are as plain as without one.
 
 **Each sound has a streak,** from 0 to 3. A right answer adds one, up to 3, where the sound is known,
 and a wrong one makes it 0. Each lesson shows how many are known, and outside a round, its sounds and

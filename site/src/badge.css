@@ -10,6 +10,7 @@
   box-shadow: 0 0 0 2px var(--night);
   color: var(--ink);
   font-size: 1rem;
+  forced-color-adjust: none;
 }
 
 .shape { stroke-width: 3.5; }

@@ -48,3 +48,8 @@ li small { color: var(--frost); }
 .song-by_ear :global(svg) { color: var(--gold); fill: currentColor; }
 
 .muted { margin-top: 1rem; }
+
+@media (forced-colors: active) {
+  li button[aria-current] { background: Highlight; color: HighlightText; }
+  li button[aria-current] :global(*) { color: inherit; }
+}

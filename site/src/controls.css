@@ -83,3 +83,8 @@
     --shorter-by: 0.28rem;
   }
 }
+
+@media (forced-colors: active) {
+  .note[aria-pressed="true"] { box-shadow: inset 0 0 0 2px var(--ink), 0 0 0 3px Highlight; }
+  .modes [aria-pressed="true"] { background: Highlight; color: HighlightText; }
+}

@@ -129,3 +129,8 @@
     --echo-width: 2rem;
   }
 }
+
+@media (forced-colors: active) {
+  .icicle[aria-current] { outline-color: Highlight; box-shadow: inset 0 0 0 3px Highlight; }
+  .ladder span { color: CanvasText; text-shadow: none; }
+}

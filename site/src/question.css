@@ -39,3 +39,7 @@ strong {
 .onward button { height: 2.75rem; }
 .whistles button { position: relative; height: 3.9rem; font-size: 1rem; }
 .whistles [aria-pressed="true"] { background: var(--snow); color: var(--ink); }
+
+@media (forced-colors: active) {
+  .whistles [aria-pressed="true"] { background: Highlight; color: HighlightText; }
+}

@@ -12,7 +12,8 @@
   overflow: hidden;
   border: 0;
   border-radius: 0;
-  background: linear-gradient(var(--night), #1b2f6b);
+  /* A high-contrast theme drops a gradient, so there has to be a color under it. */
+  background: linear-gradient(var(--night), #1b2f6b) var(--night);
 }
 
 .room > header {
@@ -103,3 +104,7 @@ i {
 }
 
 .won { border-color: var(--gold); background: var(--gold); }
+
+@media (forced-colors: active) {
+  .won { background: CanvasText; }
+}
