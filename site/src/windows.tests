@@ -70,3 +70,20 @@ test "where the notes wait below the grid, Hint shows both its icicle and its wo
     expect words.y + words.height <= F64(height)
   }
 }
+
+test "on a touch phone on its side, a hint, la and Start over are whole" {
+  set_time_limit(120s)
+  (width, height) = each((844, 390), (568, 320), (915, 412))
+  tab = open_window(width, height, :touch)
+  open_song(tab, 19)
+  for _ in 0..2 { tab.tap("Hint") }
+  wait(1s)
+  expect player.coach(tab).ends_with("So row 1, column 4 is sol.")
+  for target in [css("#coach"), css(".note[data-note=la]"), "Start over"] {
+    box = tab.bounding_box(target)
+    expect box.x >= 0.0 and box.x + box.width <= F64(width)
+    expect box.y >= 0.0 and box.y + box.height <= F64(height)
+  }
+
+  expect not tab.overflows_horizontally(css("html, #coach"))
+}
