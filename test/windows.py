@@ -25,6 +25,7 @@ WINDOWS = [(width, height) for width in WIDTHS for height in HEIGHTS] + [
 def faults(tab):
     yield from (f"{name} is too narrow" for name in tab.run("narrowerThan", 32, ".icicle, .bird"))
     yield from (f"{name} is out of reach" for name in tab.run("outOfReach"))
+    yield from (f"{name} is cut off at the side" for name in tab.run("cutOff"))
 
 
 def help_under_close(tab):

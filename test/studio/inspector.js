@@ -61,6 +61,25 @@ function outOfReach() {
   return left.map(([it]) => nameOf(it))
 }
 
+// Whatever sticks out of the side of the window, its dialog, the desk or its own button.
+function cutOff() {
+  const sticksOut = (box, left, right) => box.left < left - 0.5 || box.right > right + 0.5
+  const isOffScreen = it =>
+    sticksOut(it.getBoundingClientRect(), 0, document.documentElement.clientWidth)
+  const spills = it => {
+    const { left, right } = it.getBoundingClientRect()
+    return linesOf(it).some(line => sticksOut(line, left, right))
+  }
+
+  return [
+    ...inFront("button, label, p, h1, h2, h3").filter(isOffScreen).map(nameOf),
+    ...inFront(".desk button, .replays button, .tag").filter(spills).map(nameOf),
+    ...all("html, dialog, .floor, .desk")
+      .filter(it => it.scrollWidth > it.clientWidth)
+      .map(it => `<${it.localName} class="${it.className}">`),
+  ]
+}
+
 // Every place where these controls can be, as the player scrolls.
 function placesOf(names) {
   const wanted = controls().filter(it => names.includes(nameOf(it)))
