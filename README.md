@@ -74,8 +74,9 @@ This must always hold:
 - Every song can be played, and every hint read whole, in any window of at least 320 by 200.
 
 **In any such window, each icicle and bird is at least 32 pixels wide,** and every control can be
-reached, by scrolling down if need be. In one that's under 568 wide and under 432 high, the notes and
-tools wait below the grid, and only a hint's words stay in sight as it scrolls.
+reached, by scrolling down if need be. Nothing is cut off at the side or needs sideways scrolling,
+with touch or a mouse. In a window that's under 568 wide and under 432 high, the notes and tools wait
+below the grid, and only a hint's words stay in sight as it scrolls.
 
 ## The practice room
 

@@ -81,6 +81,7 @@ h2 {
   bottom: 0;
   grid-area: desk;
   display: grid;
+  grid-template-columns: minmax(0, 1fr);
   gap: 0.9rem;
   padding: 1.1rem;
   border: 1px solid var(--glass-edge);
@@ -141,6 +142,9 @@ h2 {
 @media (35.5rem <= width <= 60rem) and (orientation: landscape) {
   main { grid-template: "title title" auto "stage desk" 1fr / minmax(0, 1fr) 17rem; column-gap: 0; }
   .desk { align-self: end; }
+
+  /* A touch screen has larger words on its buttons than this desk has room for. */
+  .drawer :global(:is(.modes, .encore) button) { padding-inline: 0.25rem; font-size: 0.875rem; }
 }
 
 /* Here the desk would cover the grid, so it waits below, and only a hint's words stay in sight. */
