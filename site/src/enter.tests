@@ -1,6 +1,7 @@
 // In a question, Enter does Check and then Next, unless the player has tabbed to another button.
 import test_tabs { BrowserTab, css, open_tab, wait }
 import ./hat { Hat }
+import ./lessons { Drill, Lesson }
 import ./player { Ear, last_heard }
 import ./pupil { RiggedHat, begin, drawn_streaks, heading, pick, picked, verdict }
 import ./speaker { Speaker }
@@ -56,4 +57,66 @@ test "Enter and Space still press a note that was reached with Tab" {
   expect verdict(tab) == ["Pick the note that you hear."]
   tab.press("space")
   expect picked(tab) == []
+}
+
+type Gesture = click | double_click | tap
+
+// A disabled button or a bare spot can be pressed too, so this goes by place.
+fn make(tab: BrowserTab, gesture: Gesture, target: Str) {
+  // It has to work even if the player had tabbed away before.
+  tab.press("shift+tab")
+  wait(1s)
+  match gesture {
+    :click | :double_click => {
+      tab.point_at(target, 10.0, 10.0)
+      for _ in 0..if gesture == :click { 1 } else { 2 } {
+        tab.pointer_down()
+        tab.pointer_up()
+      }
+    }
+    :tap => {
+      tab.finger_down(target, 10.0, 10.0)
+      tab.finger_up()
+    }
+  }
+}
+
+test "wherever a question was last clicked or tapped, Enter does Check and then Next" {
+  set_time_limit(120s)
+  (gesture, asked) = each((Gesture.click, Drill.do_mi), (:double_click, :higher), (:tap, :do))
+  tab = open_in_chromium()
+  tab.set_frame_rate(4)
+  begin(tab, asked)
+  anywhere: List<Text> = [
+    ".room > header",
+    ".floor",
+    "#verdict",
+    ".teacher",
+    ".question [aria-pressed]:first-child",
+  ]
+  before_check = anywhere + [".onward > :last-child", ".question h3"]
+  after_check = anywhere + [".onward > :first-child", ".replays > :first-child"]
+  for i in 0..before_check.size {
+    make(tab, gesture, css(before_check[i]))
+    if picked(tab).is_empty() { tab.press("1") }
+    if asked == :do_mi { tab.press("3") }
+    tab.press("enter")
+    expect verdict(tab)[0] == "Right"
+
+    make(tab, gesture, css(after_check[i]))
+    Hat.draw.answer_next(asked)
+    tab.press("enter")
+    expect heading(tab)[0] == "Question {i + 2} of 10" and picked(tab) == []
+  }
+}
+
+test "after a double click on a lesson, Enter checks its first question" {
+  set_time_limit(120s)
+  tab = open_in_chromium()
+  lesson = each(Lesson.all)
+  tab.click("Practice")
+  tab.double_click(pupil.lesson_button(lesson))
+  for key in 1..=lesson.picks_needed { tab.press("{key}") }
+  tab.press("enter")
+  expect tab.is_enabled("Next")
 }
