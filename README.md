@@ -152,6 +152,8 @@ In detail:
 - The room covers the whole window, so the message about damage is seen on leaving it.
 - "Lessons" goes back to the list, and ends the round as leaving does.
 - Each question begins with the focus on "Check", which then moves to "Next", so Enter does both.
+  A click or a tap anywhere in a question puts the focus there too. On a button that was reached with
+  Tab, Enter and Space press that button.
 - A second press unpicks a whistle, as it does a note. A whistle cuts off the question, as one clue
   does another, and a note rings over it.
 - The question in Notes comes from an icicle with no note, since a color would give it away.

@@ -62,20 +62,21 @@ test "Enter and Space still press a note that was reached with Tab" {
 type Gesture = click | double_click | tap
 
 // A disabled button or a bare spot can be pressed too, so this goes by place.
-fn make(tab: BrowserTab, gesture: Gesture, target: Str) {
+fn make(tab: BrowserTab, gesture: Gesture, target: Str, share_across: F64) {
   // It has to work even if the player had tabbed away before.
   tab.press("shift+tab")
   wait(1s)
+  x = share_across * tab.bounding_box(target).width
   match gesture {
     :click | :double_click => {
-      tab.point_at(target, 10.0, 10.0)
+      tab.point_at(target, x, 10.0)
       for _ in 0..if gesture == :click { 1 } else { 2 } {
         tab.pointer_down()
         tab.pointer_up()
       }
     }
     :tap => {
-      tab.finger_down(target, 10.0, 10.0)
+      tab.finger_down(target, x, 10.0)
       tab.finger_up()
     }
   }
@@ -94,16 +95,18 @@ test "wherever a question was last clicked or tapped, Enter does Check and then 
     ".teacher",
     ".question [aria-pressed]:first-child",
   ]
-  before_check = anywhere + [".onward > :last-child", ".question h3"]
-  after_check = anywhere + [".onward > :first-child", ".replays > :first-child"]
+
+  // The right of the last row is Next, and its left is Check, each while it's disabled.
+  before_check = anywhere + [".onward", ".question h3"]
+  after_check = anywhere + [".onward", ".replays > :first-child"]
   for i in 0..before_check.size {
-    make(tab, gesture, css(before_check[i]))
+    make(tab, gesture, css(before_check[i]), share_across: 0.9)
     if picked(tab).is_empty() { tab.press("1") }
     if asked == :do_mi { tab.press("3") }
     tab.press("enter")
     expect verdict(tab)[0] == "Right"
 
-    make(tab, gesture, css(after_check[i]))
+    make(tab, gesture, css(after_check[i]), share_across: 0.1)
     Hat.draw.answer_next(asked)
     tab.press("enter")
     expect heading(tab)[0] == "Question {i + 2} of 10" and picked(tab) == []
@@ -119,4 +122,17 @@ test "after a double click on a lesson, Enter checks its first question" {
   for key in 1..=lesson.picks_needed { tab.press("{key}") }
   tab.press("enter")
   expect tab.is_enabled("Next")
+}
+
+test "a click doesn't scroll a short window down to Check" {
+  set_time_limit(120s)
+  tab = open_tab("/")
+  tab.resize(320, 200)
+  begin(tab, :do)
+  wait(1s)
+  tab.hover("Play it again")
+  (box, plays) = (tab.bounding_box("Play it again"), Speaker.play.calls.size)
+  tab.click("Play it again")
+  expect Speaker.play.calls.size == plays + 1 and tab.bounding_box("Play it again") == box
+  expect tab.is_focused("Check") and tab.bounding_box("Check").y > 200.0
 }

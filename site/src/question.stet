@@ -1,4 +1,5 @@
 // One question of a round, and its verdict.
+import browser
 import icons { Icon }
 import ./badge { Badge }
 import ./callers { Teacher }
@@ -53,6 +54,7 @@ pub view Question(current: Round) {
     <div class="onward">
       // Check holds the focus even while it doesn't work, so that Enter is all it takes to go on.
       <button
+        id="check"
         class.primary={not @is_checked}
         aria-disabled={not current.can_check()}
         autofocus={not @is_checked}
@@ -61,6 +63,7 @@ pub view Question(current: Round) {
         "Check"
       </button>
       <button
+        id="next"
         class.primary={@is_checked}
         disabled={not @is_checked}
         autofocus={@is_checked}
@@ -70,6 +73,14 @@ pub view Question(current: Round) {
       </button>
     </div>
   </div>
+}
+
+// A mouse or a finger leaves the focus on Check or Next, wherever it presses, so that Enter goes on
+// working. Scrolling to that button would move the target out from under the press.
+pub fn keep_focus_onward(current: Round, press: PointerEvent) {
+  press.prevent_default()
+  id = if current.verdict() is none { "check" } else { "next" }
+  if document.get_element_by_id(id) is some(button) { button.focus(prevent_scroll: true) }
 }
 
 view Whistles(current: Round) {
