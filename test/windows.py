@@ -21,6 +21,7 @@ RANDOM_WINDOWS = int(os.environ.get("RANDOM_WINDOWS", 6))
 def windows(seed):
     """The smallest, those at each change of layout, and others at random up to 2560 by 1400."""
     yield from itertools.product([320, 567, 568, 961], [200, 330, 432])
+    yield 713, 1336  # The cells here are large, and the column of chords beside them isn't.
     chance = random.Random(seed)
     for _ in range(RANDOM_WINDOWS):
         yield int(320 * 8 ** chance.random()), int(200 * 7 ** chance.random())

@@ -1,5 +1,6 @@
 /* A guess is dashed and italic, and a written clue is solid. */
 .tag {
+  --words: clamp(0.68rem, min(var(--cell-height) * 0.13, var(--cell-width) * 0.14), 0.9rem);
   display: flex;
   align-items: center;
   justify-content: center;
@@ -8,7 +9,7 @@
   border: 1px dashed #8fa8d6;
   background: #182658;
   color: var(--frost);
-  font-size: clamp(0.68rem, min(var(--cell-height) * 0.13, var(--cell-width) * 0.14), 0.9rem);
+  font-size: var(--words);
   font-style: italic;
   line-height: 1.1;
   white-space: nowrap;
@@ -33,6 +34,7 @@ b {
   min-width: 80%;
   padding: 0.15em 0.3em;
   border-radius: 0.45rem;
+  font-size: min(var(--words), var(--clue-width) * 0.56 / var(--columns));
 }
 
 .slate[aria-current] {
