@@ -37,10 +37,6 @@ strong {
 
 .replays button { height: 2.5rem; }
 .onward button { height: 2.75rem; }
-
-/* A disabled button would swallow a press, and the focus would fall off Check. */
-.onward :disabled { pointer-events: none; }
-
 .whistles button { position: relative; height: 3.9rem; font-size: 1rem; }
 .whistles [aria-pressed="true"] { background: var(--snow); color: var(--ink); }
 

@@ -62,10 +62,12 @@ pub view Question(current: Round) {
       >
         "Check"
       </button>
+      // If Next were `disabled`, it would swallow a press, and the focus would fall off Check.
       <button
         id="next"
         class.primary={@is_checked}
-        disabled={not @is_checked}
+        aria-disabled={not @is_checked}
+        tabindex={if @is_checked { 0 } else { -1 }}
         autofocus={@is_checked}
         on.click={practice.next()}
       >
