@@ -45,6 +45,10 @@ class Windows(unittest.TestCase):
             with self.subTest(name), open_screen(browser, song, presses) as tab:
                 self.expect_none(faults, tab, list(windows(name)))
 
+                # A high-contrast theme gives each button a border, which makes it wider.
+                tab.set_theme("light")
+                self.expect_none(faults, tab, [(320, 200)])
+
     def test_no_close_is_ever_over_a_control_that_costs_a_star(self):
         # In these, a dialog that's centered has its Close under the right end of the top bar.
         laptops = [(1240, 928), (1366, 768), (1566, 328)]

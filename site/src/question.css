@@ -35,6 +35,7 @@ strong {
   gap: 0.5rem;
 }
 
+.replays button, .whistles button { padding-inline: 0.25rem; }
 .replays button { height: 2.5rem; }
 .onward button { height: 2.75rem; }
 .whistles button { position: relative; height: 3.9rem; font-size: 1rem; }
