@@ -7,7 +7,7 @@ It's written in Stet, whose web pages are experimental. It has only been tried i
 
     stet run --watch       # serves it at http://127.0.0.1:8080
     stet test              # checks the code and runs its tests, some of them in Chromium
-    stet test --scripts    # also records and measures its sound, with Python 3 and Chromium
+    stet test --scripts    # also measures its sound and its looks, with Python 3 and Chromium
     stet prove             # proves its claims
     stet release           # writes the site to site/dist
 
@@ -251,7 +251,8 @@ For any round of practice, and any streaks:
 
 - **At the screen.** No claim says what a view draws, or which number a button passes. So it's only
   tested that a bell asks for its own row of the open song, that no clue or practice answer is shown
-  too soon, that each mark has its own shape, and that a hint goes once it may no longer be true.
+  too soon, that each mark has its own shape, and that a hint goes once it may no longer be true. So
+  are the fit in a window, high-contrast themes, the focus, and what a second click lands on.
 - **At the speaker.** It's only tested that a performed score reaches the synthesizer, that cents
   become the right frequencies, that each sound is loud enough to hear, that beats start on time,
   and that nothing else is heard.
@@ -297,6 +298,15 @@ For any round of practice, and any streaks:
 - A round's wording, its score, the counts of known sounds and the fit on a phone (question.tests),
   the room's keys (room_keys.tests), and streaks in two tabs, against a plain count (saving.tests).
 - Junk in a streak costs nothing else, and damage to a song costs no streak (damage.tests).
+- A second click after closing a dialog asks for no help (closing.tests), and Enter does Check and
+  Next wherever a question was last clicked or tapped (enter.tests).
+- **The fit in a window.** test/windows.py measures 13 screens in 19 windows each, from 320 by 200 up,
+  with a mouse and with touch: the icicles' and birds' widths, that each control and each line of a
+  long hint can be scrolled into the clear, that nothing is cut off at the side, and that no Close can
+  be over Written clues or Hint. windows.tests plays in the smallest ones.
+- **High-contrast themes.** test/themes.py compares pictures, light and dark: the room hides the song,
+  streaks have their dots, and picks and marks stand out. Touch and themes are emulated, with one font
+  at its usual size.
 - Page tests also cover the wording of hints, saving, Undo, the keys and the fit on phones,
   where each press of Hint has to show its icicle.
 - **What's really heard.** test/listen.py records the built page through Chromium's Web Audio. It
@@ -328,7 +338,7 @@ Nothing checks that it sounds pleasant, and nobody has listened to it yet.
 
 ## The code
 
-The page is in site/src, and the script that listens to it is in test.
+The page is in site/src, and the scripts that listen to it and look at it are in test.
 
 | Part | Files |
 |-|-|
@@ -336,7 +346,7 @@ The page is in site/src, and the script that listens to it is in test.
 | The rules of practice | lessons, topic, round, streaks, hat (a port, at which tests choose the questions) |
 | The music, as plain data | score, rehearsal, tune, waves |
 | The sound | speaker (a port, which tests listen at), synth, playback |
-| The state | game, practice, keyboard |
+| The state | game, practice, keyboard, stray (a click that repeats the one that closed a dialog) |
 | The views | app, grid, icicle, callers, tags, controls, coach, contents, help, scenery, room, question, badge |
 
 It uses Stet's look, icons, dialog, tooltips, shortcuts and undo. It leaves out data_table and
