@@ -64,7 +64,8 @@ b {
   color: var(--ink);
 }
 
-@container (max-width: 22.2rem) {
+/* The grid is at its narrowest on a small phone, or beside the desk. */
+@media (max-width: 23rem), (35.5rem <= width <= 41rem) and (orientation: landscape) {
   .step { padding-inline: 0.15em; }
   .step :global(svg) { display: none; }
 }
