@@ -69,6 +69,7 @@ button {
   html { scroll-padding-bottom: 19rem; }
 }
 
+/* In a short window only a hint's words cover the grid, and they have to leave room for an icicle. */
 @media (width < 35.5rem) and (height < 27rem) {
   html { scroll-padding-bottom: 0; }
   html:has(.tone-hint) { scroll-padding-bottom: min(9.5rem, 100dvh - 4.5rem); }

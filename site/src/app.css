@@ -150,5 +150,7 @@ h2 {
 /* Here the desk would cover the grid, so it waits below, and only a hint's words stay in sight. */
 @media (width < 35.5rem) and (height < 27rem) {
   .desk { position: static; }
+
+  /* The notes and the drawer are this high, and hang below the window. */
   .desk:has(:global(.tone-hint)) { position: sticky; bottom: -10.1rem; }
 }

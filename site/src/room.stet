@@ -27,7 +27,9 @@ pub view Room(song_title: Str, song: Topic) {
     aria-label="Practice room"
     on.close={practice.leave()}
     on.keydown={keyboard.handle_in_practice(event)}
-    on.mousedown={if practice.stage is :asking(current) { question.keep_focus_onward(current, event) }}
+    on.mousedown={
+      if practice.stage is :asking(current) { question.keep_focus_onward(current, event) }
+    }
   >
     <header>
       <h2>"Practice"</h2>
