@@ -66,6 +66,10 @@ The owner has accepted these limits:
 - A change of song in another tab ends Undo, even after "Start over".
 - Keys go by the character that's typed, so some layouts need Shift or lack a key.
 - On a phone, the room may open scrolled past "This song's chords".
+- The guard against a repeated click also drops the first click on Hint at the spot where a dialog
+  was last clicked, when Escape closed that dialog.
+- After a click that closes a dialog in the window's top left corner, and one more on the page, that
+  guard drops Enter on Hint.
 
 ## Windows
 
