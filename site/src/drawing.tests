@@ -3,7 +3,8 @@ import test_tabs { BrowserTab, css, open_tab, wait }
 import ./hat { Hat }
 import ./lessons { Drill, Lesson }
 import ./player { Ear, last_heard }
-import ./pupil { RiggedHat, answer, begin, go_on, lesson_button, open_with }
+import ./pupil { RiggedHat, answer, begin, go_on, lesson_button, open_with_streaks }
+import ./saves
 import ./score { Sound }
 import ./speaker { Speaker }
 import ./scale { Note }
@@ -18,7 +19,9 @@ fn last_chances(lesson: Lesson) -> List<Int> {
 
 test "each question is drawn from the latest streaks, whatever was asked last"
     with Hat = RiggedHat {} {
-  tab = open_with([(:do, 3), (:re, 3), (:mi, 3), (:sol, 3), (:higher, 1), (:lower, 2), (:same, 3)])
+  tab = open_with_streaks([
+    (:do, 3), (:re, 3), (:mi, 3), (:sol, 3), (:higher, 1), (:lower, 2), (:same, 3),
+  ])
   begin(tab, :la)
   expect last_chances(:notes) == [1, 1, 1, 1, 8]
   for (given, next, chances) in [
@@ -52,7 +55,7 @@ fn series(tab: BrowserTab) -> List<List<Sound>> {
 test "left to chance, a reload doesn't repeat the series" {
   tab = open_tab("/")
   first = series(tab)
-  tab.store(:local, pupil.save_key, none)
+  saves.overwrite(tab, :streaks, none)
   tab.reload()
   expect series(tab) != first and first.any(sounds => sounds != first[0])
 }
@@ -67,7 +70,7 @@ fn signs(tab: BrowserTab) -> Text {
 test "until Check, every question of a lesson looks the same" with Hat = RiggedHat {} {
   set_time_limit(120s)
   lesson = each(Lesson.all)
-  tab = open_with(Drill.all.map(drill => (drill, Int(drill) % 4)))
+  tab = open_with_streaks(Drill.all.map(drill => (drill, Int(drill) % 4)))
   var first: List<Text>? = none
   for drill in lesson.drills() {
     begin(tab, drill)
@@ -85,7 +88,7 @@ test "until Check, every question of a lesson looks the same" with Hat = RiggedH
 }
 
 test "until Check, every question on a song's chords looks the same" with Hat = RiggedHat {} {
-  tab = open_with([(:re_mi, 3), (:mi_la, 1)])
+  tab = open_with_streaks([(:re_mi, 3), (:mi_la, 1)])
   player.thaw(tab, 1)
   tab.click("Practice")
   seen = [Drill.re_mi, :mi_la, :sol_la].map(drill => {

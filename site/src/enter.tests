@@ -5,6 +5,7 @@ import ./lessons { Drill, Lesson }
 import ./player { Ear, last_heard }
 import ./pupil { RiggedHat, begin, drawn_streaks, heading, pick, picked, verdict }
 import ./speaker { Speaker }
+import ./saves
 
 with test_tabs, Speaker = Ear {}, Hat = RiggedHat {}
 
@@ -36,7 +37,7 @@ test "Enter goes on working after a double click on Check or Next" {
   begin(tab, :do)
   tab.press("1")
   tab.double_click("Check")
-  expect tab.stored(:local, pupil.save_key)?.contains(`["do",1]`) == some(true)
+  expect saves.text(tab, :streaks).contains(`["do",1]`)
   tab.press("enter")
   expect heading(tab)[0] == "Question 2 of 10"
   for key in ["1", "enter"] { tab.press(key) }

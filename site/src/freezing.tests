@@ -1,6 +1,7 @@
 // A finished grid is cleared only after the player has agreed to it.
 import test_tabs { BrowserTab, css, open_tab, role }
 import ./player { Ear, drawn_notes, icicle, is_thawed, look_up, thaw }
+import ./saves
 import ./speaker { Speaker }
 
 with test_tabs, Speaker = Ear {}
@@ -35,7 +36,7 @@ test "Freeze it again asks first, and only Freeze it begins a fresh attempt" {
 test "every other way out of the question changes nothing, and gives the keys back" {
   tab = open_tab("/")
   thaw(tab, 1)
-  saved = tab.stored(:local, "icicle-choir")
+  saved = saves.text(tab, :songs)
   tab.click("Freeze it again")
   match each(0..4) {
     0 => tab.click("Keep it")
@@ -44,7 +45,7 @@ test "every other way out of the question changes nothing, and gives the keys ba
     else => tab.reload()
   }
 
-  expect is_thawed(tab) and not is_asking(tab) and tab.stored(:local, "icicle-choir") == saved
+  expect is_thawed(tab) and not is_asking(tab) and saves.text(tab, :songs) == saved
   plays = Speaker.play.calls.size
   tab.press("c")
   expect Speaker.play.calls.size == plays + 1

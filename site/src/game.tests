@@ -1,6 +1,7 @@
 // The answer to the first song is mi la, mi re, sol la, and the last la is its starting note.
-import test_tabs { BrowserTab, css, open_blank_tab, open_tab, wait }
+import test_tabs { BrowserTab, css, open_tab, wait }
 import ./player { Ear, almost_thaw_first_song, drawn_notes, last_heard, thaw_first_song }
+import ./saves
 import ./speaker { Speaker }
 
 with test_tabs, Speaker = Ear {}
@@ -169,7 +170,7 @@ test "a tab that missed a save catches up at its next move, and erases nothing" 
   for name in ["do", "re"] { player.press_note(tab, name) }
   tab.click("Undo")
 
-  tab.store(:local, "icicle-choir", elsewhere.stored(:local, "icicle-choir"), is_heard: false)
+  saves.overwrite(tab, :songs, saves.text(elsewhere, :songs), is_heard: false)
   tab.click(each("sol", css("#step-1-0"), "Clear", "Start over", "Undo", "Redo"))
   expect drawn_notes(tab) == "mi la mi re - la"
   expect tab.texts(css(".step")) == ["?", "?", "higher", "?"]
@@ -188,9 +189,7 @@ const first_release_save = `{"last_song":23,"shows_written":false,"attempts":[`
   + `"awards":[[1,"by_ear"],[3,"thawed"]]}`
 
 test "work that the first release saved comes back, on the song that it was made for" {
-  tab = open_blank_tab()
-  tab.store(:local, "icicle-choir", first_release_save)
-  tab.visit("/")
+  tab = saves.open_with(:songs, first_release_save)
   expect tab.texts(css("hgroup > *")) == ["Song 23 of 36", "Geese Going South"]
   expect not player.tells_of_damage(tab)
   expect drawn_notes(tab) == "sol - - - - - - - - - - - re la - -"
@@ -201,9 +200,7 @@ test "work that the first release saved comes back, on the song that it was made
 }
 
 test "saved text that makes no sense gives a fresh start" {
-  tab = open_blank_tab()
-  tab.store(:local, "icicle-choir", each("[", `{"last_song":37}`, `{"last_song":0}`))
-  tab.visit("/")
+  tab = saves.open_with(:songs, each("[", `{"last_song":37}`, `{"last_song":0}`))
   expect tab.is_visible("First Frost") and drawn_notes(tab) == "- - - - - la"
 }
 
@@ -214,9 +211,7 @@ const stray_work = `{"attempts":[[1,{"work":{`
   + `"guessed_steps":[[{"row":0,"column":7},"same"]]}}]]}`
 
 test "saved work that doesn't fit its song does no harm" {
-  tab = open_blank_tab()
-  tab.store(:local, "icicle-choir", stray_work)
-  tab.visit("/")
+  tab = saves.open_with(:songs, stray_work)
   expect drawn_notes(tab) == "- - - - - la" and tab.is_enabled("Hint")
   expect tab.name_of(player.icicle(1, 1)) == "Row 1, column 1: silent, penciled re"
   tab.click("Hint")

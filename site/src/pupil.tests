@@ -1,17 +1,12 @@
 // Steps that the practice room's tests share.
-import test_tabs { BrowserTab, css, open_blank_tab }
+import test_tabs { BrowserTab, css }
 import ./hat { Hat }
 import ./lessons { Drill, Lesson }
+import ./saves
 
-pub const save_key = "icicle-choir-practice"
-
-// Opens the page with these streaks saved.
-pub fn open_with(streaks: [(Drill, Int)]) -> BrowserTab {
+pub fn open_with_streaks(streaks: [(Drill, Int)]) -> BrowserTab {
   pairs = streaks.map(((drill, streak)) => "[\"{drill.name}\",{streak}]").join(",")
-  tab = open_blank_tab()
-  tab.store(:local, save_key, "\{\"streaks\":[{pairs}]}")
-  tab.visit("/")
-  tab
+  saves.open_with(:streaks, "\{\"streaks\":[{pairs}]}")
 }
 
 pub fn song_button() -> Text { css("#this-song > button") }

@@ -3,7 +3,8 @@ import ./hat { Hat }
 import ./lessons { Drill }
 import ./player { Ear, last_heard }
 import ./pupil {
-  RiggedHat, answer, begin, drawn_streaks, go_on, heading, lit, open_with, pick, picked, verdict,
+  RiggedHat, answer, begin, drawn_streaks, go_on, heading, lit, open_with_streaks, pick, picked,
+  verdict,
 }
 import ./speaker { Speaker }
 
@@ -26,7 +27,7 @@ test "a question plays once by itself, as a song's bell does, and lights no note
 }
 
 test "a wrong chord is named with its missed and extra notes, and costs only its own streak" {
-  tab = open_with([(:do_mi_sol, 2), (:do_mi_la, 2)])
+  tab = open_with_streaks([(:do_mi_sol, 2), (:do_mi_la, 2)])
   begin(tab, :do_mi_sol)
   for names in ["do mi", "la re"] {
     pick(tab, names)

@@ -1,6 +1,6 @@
 import test_tabs { css, open_tab, wait }
 import ./player { Ear, last_heard, open_song }
-import ./pupil { drawn_streaks, is_in_room, lesson_button, open_with, tallies }
+import ./pupil { drawn_streaks, is_in_room, lesson_button, open_with_streaks, tallies }
 import ./speaker { Speaker }
 
 with test_tabs, Speaker = Ear {}
@@ -19,7 +19,7 @@ test "the room opens on the lesson for the open song's chords, with nothing know
 }
 
 test "each lesson shows its sounds with their streaks, and each can be played" {
-  tab = open_with([(:re, 1), (:lower, 3), (:do_mi_sol, 2), (:re_mi_la, 3)])
+  tab = open_with_streaks([(:re, 1), (:lower, 3), (:do_mi_sol, 2), (:re_mi_la, 3)])
   tab.click("Practice")
   expect tallies(tab)
     == ["0 of 5 known", "1 of 3 known", "0 of 10 known", "1 of 10 known", "0 of 5 known"]

@@ -5,6 +5,7 @@ import ./player { Ear, coach, drawn_notes, last_heard, look_up, open_song, thaw,
 import ./pupil {
   RiggedHat, answer, begin, drawn_streaks, go_on, heading, is_in_room, pick, picked, verdict,
 }
+import ./saves
 import ./speaker { Speaker }
 
 with test_tabs, Speaker = Ear {}, Hat = RiggedHat {}
@@ -49,7 +50,7 @@ test "a round can be played by keys alone, and the song is found as it was left"
   tab = open_tab("/")
   open_song(tab, 2)
   tune(tab, 1, 2, "mi")
-  saved = tab.stored(:local, "icicle-choir")
+  saved = saves.text(tab, :songs)
   tab.press_in("Practice", "enter")
   for number in 1..=10 {
     Hat.draw.answer_next(if number is 3 | 4 { :mi_la } else { :do_sol })
@@ -62,7 +63,7 @@ test "a round can be played by keys alone, and the song is found as it was left"
   expect tab.is_focused("Another round")
   press_all(tab, "1 h escape")
   expect drawn_notes(tab) == "sol mi - - - -" and tab.count(css(".tag b, .tone-hint")) == 0
-  expect tab.stored(:local, "icicle-choir") == saved
+  expect saves.text(tab, :songs) == saved
   tab.press("ctrl+z")
   expect drawn_notes(tab) == "sol - - - - -"
   thaw(tab, 2)
@@ -87,7 +88,7 @@ test "no key of the song's does anything in the room, wherever the focus has gon
   set_time_limit(120s)
   tab = open_tab("/")
   tune(tab, 1, 1, "do")
-  (saved, screen) = (tab.stored(:local, "icicle-choir"), tab.screen())
+  (saved, screen) = (saves.text(tab, :songs), tab.screen())
   begin(tab, :re)
   _ = tab.bounding_box(css(".room"))
   match each(0..4) {
@@ -110,5 +111,5 @@ test "no key of the song's does anything in the room, wherever the focus has gon
   tab.press("3")
   expect picked(tab) == if tab.is_visible("Check") { ["mi"] } else { [] }
   tab.press("escape")
-  expect tab.stored(:local, "icicle-choir") == saved and tab.screen() == screen
+  expect saves.text(tab, :songs) == saved and tab.screen() == screen
 }

@@ -5,8 +5,9 @@ import ./hat { Hat }
 import ./lessons { Drill }
 import ./player { Ear }
 import ./pupil {
-  RiggedHat, answer, begin, drawn_streaks, go_on, heading, is_in_room, open_with, pick, save_key,
+  RiggedHat, answer, begin, drawn_streaks, go_on, heading, is_in_room, open_with_streaks, pick,
 }
+import ./saves
 import ./speaker { Speaker }
 
 with test_tabs, Speaker = Ear {}, Hat = RiggedHat {}
@@ -29,14 +30,14 @@ test "two tabs' answers both count, and a reload drops an unchecked question" {
 test "an answer keeps the streaks that its tab hasn't heard of" {
   tab = open_tab("/")
   begin(tab, :do)
-  tab.store(:local, save_key, `{"streaks":[["do",1],["lower",3]]}`, is_heard: false)
+  saves.overwrite(tab, :streaks, `{"streaks":[["do",1],["lower",3]]}`, is_heard: false)
   answer(tab, :do)
   tab.click("Lessons")
   expect drawn_streaks(tab) == [(:do, 2), (:lower, 3)]
 }
 
 test "leaving ends the round, and only its checked questions count, once each" {
-  tab = open_with([(:mi, 2)])
+  tab = open_with_streaks([(:mi, 2)])
   begin(tab, :do)
   pick(tab, "do")
   tab.double_click("Check")
@@ -74,7 +75,9 @@ test "with a question open in each of two tabs, the streaks agree with a plain c
 }
 
 test "the songbook has the count for each group's chords" {
-  tab = open_with([(:do, 3), (:do_re, 3), (:do_re_mi, 2), (:do_re_mi_la, 3), (:re_mi_sol_la, 3)])
+  tab = open_with_streaks([
+    (:do, 3), (:do_re, 3), (:do_re_mi, 2), (:do_re_mi_la, 3), (:re_mi_sol_la, 3),
+  ])
   tab.click("Songbook")
   expect tab.texts(css("h3 .known"))
     == ["1 of 10 known", "0 of 10 known", "2 of 5 known", "2 of 5 known"]
@@ -82,9 +85,9 @@ test "the songbook has the count for each group's chords" {
 
 test "Forget my practice asks first, and clears only the streaks" {
   set_time_limit(120s)
-  tab = open_with([(:do, 3), (:same, 1), (:do_re_mi_la, 3)])
+  tab = open_with_streaks([(:do, 3), (:same, 1), (:do_re_mi_la, 3)])
   player.thaw(tab, 1)
-  songs = tab.stored(:local, "icicle-choir")
+  songs = saves.text(tab, :songs)
   tab.click("Practice")
   _ = tab.bounding_box(css(".room"))
   for way_out in ["click", "enter", "escape"] {
@@ -99,7 +102,7 @@ test "Forget my practice asks first, and clears only the streaks" {
   tab.click("Forget it")
   expect tab.count(css(".won")) == 0
   tab.reload()
-  expect tab.stored(:local, "icicle-choir") == songs and player.is_thawed(tab)
+  expect saves.text(tab, :songs) == songs and player.is_thawed(tab)
   tab.click("Practice")
   expect drawn_streaks(tab) == []
 }

@@ -4,9 +4,10 @@ import ./hat { Hat }
 import ./lessons { Drill, Lesson }
 import ./player { Ear, freeze_again, last_heard, look_up, open_song, thaw }
 import ./pupil {
-  RiggedHat, answer, begin, drawn_streaks, go_on, heading, lesson_button, open_with, song_button,
-  tallies,
+  RiggedHat, answer, begin, drawn_streaks, go_on, heading, lesson_button, open_with_streaks,
+  song_button, tallies,
 }
+import ./saves
 import ./speaker { Speaker }
 
 with test_tabs, Speaker = Ear {}, Hat = RiggedHat {}
@@ -69,7 +70,7 @@ test "a song that hasn't thawed lists nothing and starts nothing" {
 }
 
 test "a chord that's in two rows is listed once, and has only the usual chances" {
-  tab = open_with([(:do_re_mi_la, 2), (:re_mi_sol_la, 3)])
+  tab = open_with_streaks([(:do_re_mi_la, 2), (:re_mi_sol_la, 3)])
   open_song(tab, 26)
   thaw(tab, 26)
   tab.click("Practice")
@@ -87,11 +88,11 @@ test "a chord that's in two rows is listed once, and has only the usual chances"
 }
 
 test "a song that took a hint can be practiced, and a chord has one streak wherever it's asked" {
-  tab = open_with([(:do_mi_sol, 2), (:do_re_mi, 3)])
+  tab = open_with_streaks([(:do_mi_sol, 2), (:do_re_mi, 3)])
   open_song(tab, 10)
   tab.click("Hint")
   thaw(tab, 10)
-  (songs, keys) = (tab.stored(:local, "icicle-choir"), tab.stored_keys(:local))
+  (songs, keys) = (saves.text(tab, :songs), tab.stored_keys(:local))
   tab.click("Practice")
   expect entry(tab) == ["Fox at Midnight", "0 of 3 known"]
   expect listed(tab) == ["do re la", "do mi sol", "re mi sol"]
@@ -109,7 +110,7 @@ test "a song that took a hint can be practiced, and a chord has one streak where
   answer(tab, :do_re_mi)
   tab.click("Lessons")
   expect tab.is_focused(lesson_button(:three_notes)) and entry(tab)[1] == "0 of 3 known"
-  expect tab.stored(:local, "icicle-choir") == songs and tab.stored_keys(:local) == keys
+  expect saves.text(tab, :songs) == songs and tab.stored_keys(:local) == keys
 }
 
 test "its round can be played by keys alone, and another round is of the same chords" {
@@ -166,13 +167,8 @@ test "a song that's frozen again can be practiced just while its clues are writt
 
 test "a damaged save lists no chords for a song that has lost its work or its award" {
   tab = open_thawed()
-  saved = tab.stored(:local, "icicle-choir") else panic("a thaw is saved")
-  tab.store(
-    :local,
-    "icicle-choir",
-    saved.replace(each(`"sol"`, `"by_ear"`), `"fa"`),
-    is_heard: false,
-  )
+  damaged = saves.text(tab, :songs).replace(each(`"sol"`, `"by_ear"`), `"fa"`)
+  saves.overwrite(tab, :songs, damaged, is_heard: false)
   tab.reload()
   tab.click("Practice")
   expect entry(tab) == ["First Frost", "Thaw this song first."] and listed(tab) == []

@@ -1,7 +1,8 @@
 // Every song on the page, against its sheet. The other page tests mostly use the first song, which
 // is too small to show a slip in a later row or column.
-import test_tabs { BrowserTab, css, open_blank_tab }
+import test_tabs { BrowserTab, css }
 import ./player { Ear, drawn_notes, icicle, is_thawed, last_heard, thaw, tune }
+import ./saves
 import ./score { Sound }
 import ./sheets { Sheet, chime, sheet_for }
 import ./songbook { Song, song_count }
@@ -10,10 +11,7 @@ import ./speaker { Speaker }
 with test_tabs, Speaker = Ear {}
 
 fn open_at(song: Song) -> (BrowserTab, Sheet) {
-  tab = open_blank_tab()
-  tab.store(:local, "icicle-choir", "\{\"last_song\":{song}\}")
-  tab.visit("/")
-  (tab, sheet_for(song))
+  (saves.open_with(:songs, "\{\"last_song\":{song}\}"), sheet_for(song))
 }
 
 test "every bell rings its own row's chord, and every bird whistles its own column" {

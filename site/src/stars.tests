@@ -1,9 +1,10 @@
 // A star takes no hints and no written clues, however they came to be on the screen.
 import json
 import random
-import test_tabs { BrowserTab, css, open_blank_tab, open_tab }
+import test_tabs { BrowserTab, css, open_tab }
 import ./player { Ear, coach, drawn_notes, is_thawed, look_up, open_song, thaw, tune }
 import ./progress { Progress }
+import ./saves
 import ./songbook { Song }
 import ./speaker { Speaker }
 
@@ -77,7 +78,7 @@ test "nor does it cost a fresh attempt that the tab has missed" {
   tab = open_tab("/")
   tab.click("Hint")
   thaw(tab, 1)
-  tab.store(:local, "icicle-choir", `{"awards":[[1,"thawed"]]}`, is_heard: false)
+  saves.overwrite(tab, :songs, `{"awards":[[1,"thawed"]]}`, is_heard: false)
   tab.click("Written clues")
   expect has_no_written_clues(tab) and not is_thawed(tab)
   thaw(tab, 1)
@@ -85,9 +86,7 @@ test "nor does it cost a fresh attempt that the tab has missed" {
 }
 
 test "the songbook draws a star beside the songs that have one, and no others" {
-  tab = open_blank_tab()
-  tab.store(:local, "icicle-choir", `{"awards":[[2,"by_ear"],[3,"thawed"],[36,"by_ear"]]}`)
-  tab.visit("/")
+  tab = saves.open_with(:songs, `{"awards":[[2,"by_ear"],[3,"thawed"],[36,"by_ear"]]}`)
   tune(tab, 1, 1, "do")
   tab.click("Songbook")
 
@@ -100,9 +99,7 @@ const older_save = `{"last_song":1,"shows_written":true,"attempts":[`
   + `[1,{"work":{"tuned":[],"penciled":[],"guessed_steps":[]},"had_help":true}]],"awards":[]}`
 
 test "in an older save every switch starts off, and help on record stays on record" {
-  tab = open_blank_tab()
-  tab.store(:local, "icicle-choir", older_save)
-  tab.visit("/")
+  tab = saves.open_with(:songs, older_save)
   expect has_no_written_clues(tab) and not player.tells_of_damage(tab)
   thaw(tab, 1)
   tab.click("Next song")
@@ -112,9 +109,7 @@ test "in an older save every switch starts off, and help on record stays on reco
 }
 
 test "a switch that was saved as on, in a frozen song with no help on record, is off and stays off" {
-  tab = open_blank_tab()
-  tab.store(:local, "icicle-choir", `{"attempts":[[1,{"shows_written":true}]]}`)
-  tab.visit("/")
+  tab = saves.open_with(:songs, `{"attempts":[[1,{"shows_written":true}]]}`)
   is_hinted = each(false, true)
   if is_hinted { tab.click("Hint") }
   expect has_no_written_clues(tab)
@@ -136,9 +131,9 @@ test "written clues and hints still show if nothing can be saved" {
 test "a tab that missed a fresh attempt can't wipe out its help by freezing the song again" {
   tab = open_tab("/")
   tab.click("Hint")
-  hinted = tab.stored(:local, "icicle-choir")
+  hinted = saves.text(tab, :songs)
   thaw(tab, 1)
-  tab.store(:local, "icicle-choir", hinted, is_heard: false)
+  saves.overwrite(tab, :songs, hinted, is_heard: false)
   player.freeze_again(tab)
   thaw(tab, 1)
   expect look_up(tab, 1)[1] == "1. First Frost, thawed"
@@ -148,7 +143,7 @@ test "a tab that missed the thaw can't spoil the grid" {
   elsewhere = open_tab("/", browser: "elsewhere")
   thaw(elsewhere, 1)
   tab = open_tab("/")
-  tab.store(:local, "icicle-choir", elsewhere.stored(:local, "icicle-choir"), is_heard: false)
+  saves.overwrite(tab, :songs, saves.text(elsewhere, :songs), is_heard: false)
   tune(tab, 1, 1, "do")
   expect drawn_notes(tab) == "mi la mi re sol la"
 }
@@ -218,7 +213,7 @@ test "in two tabs, a song wins its star just when no help was on a screen" {
 
     referee.watch(tab)
     if hidden is none { referee.watch(other) }
-    saved = json.decode<Progress>(tab.stored(:local, "icicle-choir") else "")
+    saved = json.decode<Progress>(saves.text(tab, :songs))
     for song in 1..=2 { expect saved.had_help(song) == referee.saw_help.has(song) }
   }
 
