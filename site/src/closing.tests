@@ -20,13 +20,13 @@ fn has_had_help(tab: BrowserTab) -> Bool {
 test "a second click where Close was costs no star, and the switch still takes one press" {
   set_time_limit(120s)
   tab = open_tab("/")
+  player.use_chromium(tab)
   (width, height) = each((1366, 768), (1440, 900), (1536, 730))
   tab.resize(width, height)
   tab.set_frame_rate(4)
   for opener in ["Practice", "Songbook", "How to play"] {
     tab.click(opener)
     wait(1s)
-    _ = tab.bounding_box("Close")
     tab.hover("Close")
     click_here(tab)
     expect tab.count(css("dialog")) == 0

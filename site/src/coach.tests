@@ -1,6 +1,6 @@
 // The answer to the first song is mi la, mi re, sol la, and the last la is its starting note.
 import test_tabs { css, open_tab }
-import ./player { Ear, almost_thaw_first_song, coach, drawn_notes, icicle, thaw_first_song, tune }
+import ./player { Ear, almost_thaw_first_song, coach, drawn_notes, icicle, thaw, tune }
 import ./speaker { Speaker }
 
 with test_tabs, Speaker = Ear {}
@@ -132,10 +132,10 @@ test "the ending only says that it was by ear if there was no hint" {
   tab = open_tab("/")
   tab.click("Hint")
   tab.reload()
-  thaw_first_song(tab)
+  thaw(tab, 1)
   expect coach(tab).starts_with("It thaws! ")
   player.freeze_again(tab)
-  thaw_first_song(tab)
+  thaw(tab, 1)
   tab.click("Written clues")
   expect coach(tab).starts_with("It thaws, and you did it all by ear!")
 }

@@ -1,6 +1,6 @@
 import test_tabs { css, open_tab, role, wait }
 import ./helpers { all_answers }
-import ./player { Ear, drawn_notes, is_thawed, look_up, open_song, thaw_first_song, tune }
+import ./player { Ear, drawn_notes, is_thawed, look_up, open_song, thaw, tune }
 import ./speaker { Speaker }
 
 with test_tabs, Speaker = Ear {}
@@ -45,11 +45,11 @@ test "a look at the written clues costs the star, which a fresh attempt can stil
   tab.click("Written clues")
   tab.click("Written clues")
   tab.click("Start over")
-  thaw_first_song(tab)
+  thaw(tab, 1)
   expect look_up(tab, 1) == ["1 of 36 thawed, 0 by ear", "1. First Frost, thawed"]
   player.freeze_again(tab)
   expect tab.is_disabled("Undo")
-  thaw_first_song(tab)
+  thaw(tab, 1)
   expect look_up(tab, 1) == ["1 of 36 thawed, 1 by ear", "1. First Frost, thawed by ear"]
 }
 
@@ -58,7 +58,7 @@ test "written clues that were left on in another song don't count as help" {
   open_song(tab, 2)
   tab.click("Written clues")
   open_song(tab, 1)
-  thaw_first_song(tab)
+  thaw(tab, 1)
   expect look_up(tab, 1)[1] == "1. First Frost, thawed by ear"
 }
 

@@ -3,7 +3,7 @@ import test_tabs { BrowserTab, css, open_tab, wait }
 import ./hat { Hat }
 import ./lessons { Drill, Lesson }
 import ./player { Ear, last_heard }
-import ./pupil { RiggedHat, answer, begin, go_on, lesson_button, open_with_streaks }
+import ./pupil { RiggedHat, answer, begin, go_on, last_tickets, lesson_button, open_with_streaks }
 import ./saves
 import ./score { Sound }
 import ./speaker { Speaker }
@@ -11,33 +11,27 @@ import ./scale { Note }
 
 with test_tabs, Speaker = Ear {}
 
-fn last_chances(lesson: Lesson) -> List<Int> {
-  tickets = Hat.draw.calls[Hat.draw.calls.size - 1].args.tickets
-  expect tickets.all(ticket => ticket.lesson == lesson)
-  lesson.drills().map(drill => tickets.count(ticket => ticket == drill))
-}
-
 test "each question is drawn from the latest streaks, whatever was asked last"
     with Hat = RiggedHat {} {
   tab = open_with_streaks([
     (:do, 3), (:re, 3), (:mi, 3), (:sol, 3), (:higher, 1), (:lower, 2), (:same, 3),
   ])
   begin(tab, :la)
-  expect last_chances(:notes) == [1, 1, 1, 1, 8]
-  for (given, next, chances) in [
-    (Drill.do, Drill.re, [1, 1, 1, 1, 8]),
-    (:re, :la, [1, 1, 1, 1, 8]),
-    (:la, :mi, [1, 1, 1, 1, 6]),
-    (:do, :do, [1, 1, 8, 1, 6]),
+  expect last_tickets() == [(:do, 1), (:re, 1), (:mi, 1), (:sol, 1), (:la, 8)]
+  for (given, next, for_mi, for_la) in [
+    (Drill.do, Drill.re, 1, 8),
+    (:re, :la, 1, 8),
+    (:la, :mi, 1, 6),
+    (:do, :do, 8, 6),
   ] {
     answer(tab, given)
     go_on(tab, next)
-    expect last_chances(:notes) == chances
+    expect last_tickets() == [(:do, 1), (:re, 1), (:mi, for_mi), (:sol, 1), (:la, for_la)]
   }
 
   tab.click("Lessons")
   begin(tab, :same)
-  expect last_chances(:whistles) == [6, 4, 1]
+  expect last_tickets() == [(:higher, 6), (:lower, 4), (:same, 1)]
 }
 
 // Every answer is do, re and mi.
@@ -46,7 +40,7 @@ fn series(tab: BrowserTab) -> List<List<Sound>> {
   tab.click(lesson_button(:three_notes))
   List.filled_by(10, _ => {
     [sounds] = last_heard() else panic("a question is one beat")
-    for key in ["1", "2", "3", "enter", "enter"] { tab.press(key) }
+    player.press_all(tab, "1 2 3 enter enter")
 
     sounds
   })

@@ -9,10 +9,9 @@ import ./saves
 
 with test_tabs, Speaker = Ear {}, Hat = RiggedHat {}
 
-// Only Chromium moves the focus as a mouse does, and measuring something takes a test there.
 fn open_in_chromium() -> BrowserTab {
   tab = open_tab("/")
-  _ = tab.bounding_box(css("h1"))
+  player.use_chromium(tab)
   tab
 }
 
@@ -40,10 +39,10 @@ test "Enter goes on working after a double click on Check or Next" {
   expect saves.text(tab, :streaks).contains(`["do",1]`)
   tab.press("enter")
   expect heading(tab)[0] == "Question 2 of 10"
-  for key in ["1", "enter"] { tab.press(key) }
+  player.press_all(tab, "1 enter")
   tab.double_click("Next")
   expect heading(tab)[0] == "Question 3 of 10" and tab.is_focused("Check")
-  for key in ["1", "enter"] { tab.press(key) }
+  player.press_all(tab, "1 enter")
   expect verdict(tab) == ["Right", "The note was do."]
 }
 

@@ -58,7 +58,7 @@ test "no key of the game does anything while it asks, wherever the player has cl
   tab = open_tab("/")
   thaw(tab, 1)
   tab.click("Freeze it again")
-  _ = tab.bounding_box(css("dialog"))
+  player.use_chromium(tab)
   place = each(0..3)
   if place > 0 {
     tab.point_at(css("dialog"), if place == 1 { 5.0 } else { -50.0 }, 20.0)
@@ -67,10 +67,7 @@ test "no key of the game does anything while it asks, wherever the player has cl
   }
 
   plays = Speaker.play.calls.size
-  for key in "1 2 3 4 5 up right c shift+c w shift+w s p l h backspace ctrl+z".split(' ') {
-    tab.press(key)
-  }
-
+  player.press_all(tab, "1 2 3 4 5 up right c shift+c w shift+w s p l h backspace ctrl+z")
   expect Speaker.play.calls.size == plays and is_asking(tab) and is_thawed(tab)
 }
 

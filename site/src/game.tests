@@ -1,6 +1,6 @@
 // The answer to the first song is mi la, mi re, sol la, and the last la is its starting note.
 import test_tabs { BrowserTab, css, open_tab, wait }
-import ./player { Ear, almost_thaw_first_song, drawn_notes, last_heard, thaw_first_song }
+import ./player { Ear, almost_thaw_first_song, drawn_notes, last_heard, thaw }
 import ./saves
 import ./speaker { Speaker }
 
@@ -31,7 +31,7 @@ test "the last right note thaws the grid into its tune, which can be heard again
 
 test "a thawed grid can be played on, but not changed" {
   tab = open_tab("/")
-  thaw_first_song(tab)
+  thaw(tab, 1)
   player.tune(tab, 1, 1, "do")
   expect last_heard() == [[:chime(0)]]
   expect drawn_notes(tab) == "mi la mi re sol la"
@@ -40,7 +40,7 @@ test "a thawed grid can be played on, but not changed" {
 
 test "freezing it again stops the tune, and hides the answer and the clues" {
   tab = open_tab("/")
-  thaw_first_song(tab)
+  thaw(tab, 1)
   wait(1100ms)
   hushes = Speaker.hush.calls.size
   player.freeze_again(tab)
@@ -64,7 +64,7 @@ test "notes, pencil marks, guesses and the written clues are all there after a r
 
 test "a thawed song is still thawed after a reload, and waits to be asked before it plays" {
   tab = open_tab("/")
-  thaw_first_song(tab)
+  thaw(tab, 1)
   plays = Speaker.play.calls.size
   tab.reload()
   expect player.is_thawed(tab) and Speaker.play.calls.size == plays
@@ -215,13 +215,13 @@ test "saved work that doesn't fit its song does no harm" {
   expect drawn_notes(tab) == "- - - - - la" and tab.is_enabled("Hint")
   expect tab.name_of(player.icicle(1, 1)) == "Row 1, column 1: silent, penciled re"
   tab.click("Hint")
-  thaw_first_song(tab)
+  thaw(tab, 1)
   expect player.is_thawed(tab)
 }
 
 test "a song can be finished even if nothing can be saved" {
   tab = open_tab("/")
   tab.set_storage_full(true)
-  thaw_first_song(tab)
+  thaw(tab, 1)
   expect player.is_thawed(tab)
 }

@@ -1,13 +1,9 @@
 // The answer to the first song is mi la, mi re, sol la, and the last la is its starting note.
-import test_tabs { BrowserTab, css, open_tab }
-import ./player { Ear, drawn_notes, icicle, is_thawed, last_heard }
+import test_tabs { css, open_tab }
+import ./player { Ear, drawn_notes, icicle, is_thawed, last_heard, press_all }
 import ./speaker { Speaker }
 
 with test_tabs, Speaker = Ear {}
-
-fn press_all(tab: BrowserTab, keys: Str) {
-  for key in keys.split(' ') { tab.press(key) }
-}
 
 test "a song can be played with keys alone, and the arrows stop at the edges" {
   tab = open_tab("/")

@@ -5,6 +5,15 @@ import ./sheets { sheet_for }
 import ./songbook { Song }
 import ./speaker { Speaker }
 
+// Only Chromium aims a pointer and moves the focus as a real browser does. A test that measures
+// anything is run there, and not in the simulated browser.
+pub fn use_chromium(tab: BrowserTab) { _ = tab.bounding_box(css("h1")) }
+
+// Presses each of the keys, as in "down 3 ctrl+z".
+pub fn press_all(tab: BrowserTab, keys: Str) {
+  for key in keys.split(' ') { tab.press(key) }
+}
+
 pub fn icicle(row: Int, column: Int) -> Text { css("#icicle-{row - 1}-{column - 1}") }
 
 pub fn press_note(tab: BrowserTab, name: Str) { tab.click(css(".note[data-note={name}]")) }
@@ -40,11 +49,6 @@ pub fn almost_thaw_first_song(tab: BrowserTab) {
   tune(tab, 1, 2, "la")
   tune(tab, 2, 1, "mi")
   tune(tab, 2, 2, "re")
-}
-
-pub fn thaw_first_song(tab: BrowserTab) {
-  almost_thaw_first_song(tab)
-  tune(tab, 3, 1, "sol")
 }
 
 // Tunes every icicle of the song that's open.

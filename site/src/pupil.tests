@@ -29,6 +29,14 @@ pub RiggedHat is Hat {
   fn draw(self, tickets: List<Drill>) -> Drill { tickets[0] }
 }
 
+// Each sound that had tickets in the latest draw, and how many.
+pub fn last_tickets() -> List<(Drill, Int)> {
+  tickets = Hat.draw.calls[Hat.draw.calls.size - 1].args.tickets
+  Drill.all
+    .filter(drill => tickets.has(drill))
+    .map(drill => (drill, tickets.count(ticket => ticket == drill)))
+}
+
 // Begins a round, from the song or from the list of lessons.
 pub fn begin(tab: BrowserTab, first: Drill) {
   if not is_in_room(tab) { tab.click("Practice") }

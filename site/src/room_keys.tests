@@ -1,7 +1,7 @@
 // The room beside the songs, and by keys alone. Song 2's answer is sol mi, re la, re do.
-import test_tabs { BrowserTab, css, open_tab }
+import test_tabs { css, open_tab }
 import ./hat { Hat }
-import ./player { Ear, coach, drawn_notes, last_heard, look_up, open_song, thaw, tune }
+import ./player { Ear, coach, drawn_notes, last_heard, look_up, open_song, press_all, thaw, tune }
 import ./pupil {
   RiggedHat, answer, begin, drawn_streaks, go_on, heading, is_in_room, pick, picked, verdict,
 }
@@ -9,10 +9,6 @@ import ./saves
 import ./speaker { Speaker }
 
 with test_tabs, Speaker = Ear {}, Hat = RiggedHat {}
-
-fn press_all(tab: BrowserTab, keys: Str) {
-  for key in keys.split(' ') { tab.press(key) }
-}
 
 test "1 to 3 play and pick the whistles, 4 does nothing, and C plays the question again" {
   tab = open_tab("/")
@@ -90,7 +86,7 @@ test "no key of the song's does anything in the room, wherever the focus has gon
   tune(tab, 1, 1, "do")
   (saved, screen) = (saves.text(tab, :songs), tab.screen())
   begin(tab, :re)
-  _ = tab.bounding_box(css(".room"))
+  player.use_chromium(tab)
   match each(0..4) {
     0 => tab.click("Lessons")
     1 => tab.click(css("#verdict"))

@@ -89,7 +89,7 @@ test "Forget my practice asks first, and clears only the streaks" {
   player.thaw(tab, 1)
   songs = saves.text(tab, :songs)
   tab.click("Practice")
-  _ = tab.bounding_box(css(".room"))
+  player.use_chromium(tab)
   for way_out in ["click", "enter", "escape"] {
     tab.click("Forget my practice")
     expect tab.is_focused("Keep it")

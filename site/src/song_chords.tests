@@ -4,8 +4,8 @@ import ./hat { Hat }
 import ./lessons { Drill, Lesson }
 import ./player { Ear, freeze_again, last_heard, look_up, open_song, thaw }
 import ./pupil {
-  RiggedHat, answer, begin, drawn_streaks, go_on, heading, lesson_button, open_with_streaks,
-  song_button, tallies,
+  RiggedHat, answer, begin, drawn_streaks, go_on, heading, last_tickets, lesson_button,
+  open_with_streaks, song_button, tallies,
 }
 import ./saves
 import ./speaker { Speaker }
@@ -24,14 +24,6 @@ fn listed(tab: BrowserTab) -> List<Text> {
     tab.count(css("#this-song li")),
     i => tab.texts(css("#this-song li:nth-child({i + 1}) b")).join(" "),
   )
-}
-
-// Each sound that had tickets in the latest draw, and how many.
-fn last_tickets() -> List<(Drill, Int)> {
-  tickets = Hat.draw.calls[Hat.draw.calls.size - 1].args.tickets
-  Drill.all
-    .filter(drill => tickets.has(drill))
-    .map(drill => (drill, tickets.count(ticket => ticket == drill)))
 }
 
 fn open_thawed() -> BrowserTab {
@@ -123,7 +115,7 @@ test "its round can be played by keys alone, and another round is of the same ch
   expect tab.is_focused(song_button())
   for number in 1..=10 {
     Hat.draw.answer_next(if number is 3 | 7 { :sol_la } else { :re_mi })
-    for key in ["enter", "2", "3", "enter"] { tab.press(key) }
+    player.press_all(tab, "enter 2 3 enter")
     expect heading(tab)[0] == "Question {number} of 10"
     expect last_tickets().map(chance => chance.0) == [:re_mi, :mi_la, :sol_la]
   }
@@ -182,9 +174,7 @@ test "freezing the song in another tab takes its chords away, from the list, a q
   for (answers, screen) in [(0, ".timetable"), (1, ".question"), (10, ".summary")] {
     tab.focus(song_button())
     if answers > 0 { tab.press("enter") }
-    for _ in 0..answers {
-      for key in ["2", "3", "enter", "enter"] { tab.press(key) }
-    }
+    for _ in 0..answers { player.press_all(tab, "2 3 enter enter") }
 
     expect tab.is_visible(css(screen))
     freeze_again(other)

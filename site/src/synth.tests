@@ -9,7 +9,7 @@ test "nothing that a person does at random breaks the page" with test_tabs {
   tab = open_tab("/")
   tab.click("Ring the chord of row 1")
   tab.click("Whistle the steps of column 1")
-  player.thaw_first_song(tab)
+  player.thaw(tab, 1)
   tab.click("Next song")
   tab.run_random_steps(50)
 }
