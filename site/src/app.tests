@@ -1,5 +1,4 @@
 // The answer to the first song is mi la, mi re, sol la, and the last la is its starting note.
-import random
 import test_tabs { css, open_tab, wait }
 import ./player { Ear, drawn_notes, icicle, last_heard, tune }
 import ./speaker { Speaker }
@@ -50,66 +49,6 @@ test "an icicle sings when it's tuned or pressed, unless it's silent" {
   expect tab.texts(css(".singing")) == ["la"]
   wait(1s)
   expect tab.count(css(".singing")) == 0
-}
-
-test "the largest grid fits across a phone, with its written clues whole" {
-  set_time_limit(120s)
-  tab = open_tab("/")
-  (width, height) = each((320, 640), (390, 750), (740, 360))
-  tab.resize(width, height)
-  player.open_song(tab, 31)
-  tab.click("Written clues")
-  expect not tab.overflows_horizontally(css("html"))
-  expect not tab.overflows_horizontally(css(".chord"))
-  steps = tab.bounding_boxes(css(".step"))
-  for i in 1..steps.size { expect not steps[i - 1].overlaps(steps[i]) }
-}
-
-test "a hint scrolls its icicle out from behind the desk" {
-  tab = open_tab("/")
-  tab.resize(360, 500)
-  player.open_song(tab, 21)
-  tab.click("Hint")
-  wait(1s)
-  box = tab.bounding_box(css(".icicle[aria-current]"))
-  expect box.y >= 0.0 and box.y + box.height <= tab.bounding_box(css(".desk")).y
-}
-
-test "a hint's answer scrolls back to its icicle, after a trip up to the birds" {
-  tab = open_tab("/")
-  tab.resize(360, 500)
-  player.open_song(tab, 21)
-  tab.press("h")
-  tab.scroll_by(css(".desk"), 0.0, -1000.0)
-  tab.click("Whistle the steps of column 1")
-  tab.press("h")
-  wait(1s)
-  box = tab.bounding_box(css(".icicle[aria-current]"))
-  expect box.y >= 0.0 and box.y + box.height <= tab.bounding_box(css(".desk")).y
-}
-
-// This song has some of the longest explanations, which make the desk taller.
-test "every press of Hint shows its whole icicle, wherever the page was scrolled to" {
-  set_time_limit(120s)
-  tab = open_tab("/")
-  (width, height) = each((320, 568), (740, 360))
-  tab.resize(width, height)
-  tab.set_frame_rate(4)
-  player.open_song(tab, 34)
-  var rng = random.new(width)
-  while not player.is_thawed(tab) {
-    for _ in 0..rng.between(2, 3) {
-      tab.scroll_by(css("#coach"), 0.0, F64(rng.between(-600, 600)))
-      if rng.chance(0.5) { tab.press("h") } else { tab.click("Hint") }
-      box = tab.bounding_box(css(".icicle[aria-current]"))
-
-      // A page scrolls by whole pixels.
-      expect box.y > -1.0 and box.y + box.height < F64(height + 1)
-      expect not box.overlaps(tab.bounding_box(css(".desk")))
-    }
-
-    player.press_note(tab, player.coach(tab).cut_last(' ').1?.replace(".", "") else "")
-  }
 }
 
 test "a lower note is a longer icicle, and is penciled on a lower rung" {

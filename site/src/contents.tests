@@ -1,5 +1,5 @@
 import test_tabs { css, open_tab, role, wait }
-import ./helpers { all_answers }
+import ./solver { all_answers }
 import ./player { Ear, drawn_notes, is_thawed, look_up, open_song, thaw, tune }
 import ./speaker { Speaker }
 

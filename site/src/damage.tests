@@ -126,12 +126,6 @@ test "the message can be dismissed even if nothing can be saved" {
   expect not tells_of_damage(tab) and look_up(tab, 1)[0] == "1 of 36 thawed, 1 by ear"
 }
 
-test "the message fits across a phone" {
-  tab = saves.open_with(:songs, `{"last_song":99}`)
-  tab.resize(320, 568)
-  expect tells_of_damage(tab) and not tab.overflows_horizontally(css("html"))
-}
-
 test "a save from before the practice room has no streaks, and shows no message" {
   tab = saves.open_with(
     :songs,

@@ -1,5 +1,5 @@
 import random
-import ./helpers { all_answers }
+import ./solver { all_answers }
 import ./scale { Note }
 
 fn puzzle_for(answer: Grid) -> Puzzle { Puzzle(answer, Clues.of(answer).spots()) }

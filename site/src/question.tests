@@ -129,29 +129,3 @@ test "a round ends after ten questions, with its score and what was missed, and 
   expect heading(tab) == ["Question 1 of 10", "Notes: 1 of 5 known"]
     and last_heard() == [[:chime(0)]]
 }
-
-test "a question and its verdict fit a 360 by 640 phone, and nothing moves at Check" {
-  set_time_limit(120s)
-  (asked, given) = each(
-    (Drill.sol, Drill.la),
-    (:same, :higher),
-    (:mi_sol_la, :do_re_mi),
-    (:do_re_la, :do_mi_sol),
-    (:re_mi_sol_la, :do_re_mi_sol),
-  )
-  tab = open_tab("/")
-  tab.resize(360, 640)
-  begin(tab, asked)
-  wait(1s)
-  before = tab.bounding_boxes(css(".question > *:not(#verdict)"))
-  answer(tab, given)
-  wait(1s)
-  tab.scroll_by(css("#verdict"), 0.0, 500.0)
-  expect tab.bounding_boxes(css(".question > *:not(#verdict)")) == before
-  for box in tab.bounding_boxes(css(".room button, .question h3, #verdict > *, .mark")) {
-    expect box.x >= 0.0
-      and box.x + box.width <= 360.0
-      and box.y >= 0.0
-      and box.y + box.height <= 640.0
-  }
-}

@@ -48,16 +48,6 @@ test "opening or leaving the room stops whatever is playing" {
   expect tab.is_focused("Practice")
 }
 
-test "the top bar is one row on a phone, and the room fits across it" {
-  set_time_limit(120s)
-  tab = open_tab("/")
-  tab.resize(each(320, 360), 640)
-  title = tab.bounding_box(css("h1"))
-  expect tab.bounding_box("How to play").y < title.y + title.height
-  tab.click("Practice")
-  expect not tab.overflows_horizontally(css(".floor"))
-}
-
 test "going back from a round puts the focus on its lesson" {
   tab = open_tab("/")
   tab.click("Practice")

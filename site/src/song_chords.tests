@@ -203,13 +203,3 @@ test "a round goes on while another tab plays another song, and a lesson's outla
   freeze_again(other)
   expect heading(tab) == ["Question 1 of 10", "Two-note chords: 0 of 10 known"]
 }
-
-test "the entry fits across a phone, with the longest title" {
-  set_time_limit(120s)
-  tab = open_tab("/")
-  tab.resize(320, 640)
-  open_song(tab, 32)
-  thaw(tab, 32)
-  tab.click("Practice")
-  expect listed(tab).size == 4 and not tab.overflows_horizontally(css(".floor"))
-}

@@ -1,5 +1,5 @@
 import ./clues { Spot }
-import ./helpers { all_answers }
+import ./solver { all_answers }
 import ./sheets { sheet_for }
 
 expect titles.size == song_count

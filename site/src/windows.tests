@@ -1,9 +1,15 @@
-// The page in any window of at least 320 by 200. Song 1's answer is mi la, mi re, sol la.
-import test_tabs { BrowserTab, css, open_blank_tab, wait }
+// How the page fits in a window, from 320 by 200 up. test/windows.py measures many more of them.
+// Song 1's answer is mi la, mi re, sol la.
+import random
+import test_tabs { BrowserTab, css, open_blank_tab, open_tab, wait }
+import ./hat { Hat }
+import ./lessons { Drill }
 import ./player { Ear, icicle, look_up, open_song }
+import ./pupil { RiggedHat }
+import ./saves
 import ./speaker { Speaker }
 
-with test_tabs, Speaker = Ear {}
+with test_tabs, Speaker = Ear {}, Hat = RiggedHat {}
 
 type Pointer = mouse | touch
 
@@ -86,4 +92,116 @@ test "on a touch phone on its side, a hint, la and Start over are whole" {
   }
 
   expect not tab.overflows_horizontally(css("html, #coach"))
+}
+
+test "the largest grid fits across a phone, with its written clues whole" {
+  set_time_limit(120s)
+  tab = open_tab("/")
+  (width, height) = each((320, 640), (390, 750), (740, 360))
+  tab.resize(width, height)
+  open_song(tab, 31)
+  tab.click("Written clues")
+  expect not tab.overflows_horizontally(css("html"))
+  expect not tab.overflows_horizontally(css(".chord"))
+  steps = tab.bounding_boxes(css(".step"))
+  for i in 1..steps.size { expect not steps[i - 1].overlaps(steps[i]) }
+}
+
+test "a hint scrolls its icicle out from behind the desk" {
+  tab = open_tab("/")
+  tab.resize(360, 500)
+  open_song(tab, 21)
+  tab.click("Hint")
+  wait(1s)
+  box = tab.bounding_box(css(".icicle[aria-current]"))
+  expect box.y >= 0.0 and box.y + box.height <= tab.bounding_box(css(".desk")).y
+}
+
+test "a hint's answer scrolls back to its icicle, after a trip up to the birds" {
+  tab = open_tab("/")
+  tab.resize(360, 500)
+  open_song(tab, 21)
+  tab.press("h")
+  tab.scroll_by(css(".desk"), 0.0, -1000.0)
+  tab.click("Whistle the steps of column 1")
+  tab.press("h")
+  wait(1s)
+  box = tab.bounding_box(css(".icicle[aria-current]"))
+  expect box.y >= 0.0 and box.y + box.height <= tab.bounding_box(css(".desk")).y
+}
+
+// This song has some of the longest explanations, which make the desk taller.
+test "every press of Hint shows its whole icicle, wherever the page was scrolled to" {
+  set_time_limit(120s)
+  tab = open_tab("/")
+  (width, height) = each((320, 568), (740, 360))
+  tab.resize(width, height)
+  tab.set_frame_rate(4)
+  open_song(tab, 34)
+  var rng = random.new(width)
+  while not player.is_thawed(tab) {
+    for _ in 0..rng.between(2, 3) {
+      tab.scroll_by(css("#coach"), 0.0, F64(rng.between(-600, 600)))
+      if rng.chance(0.5) { tab.press("h") } else { tab.click("Hint") }
+      box = tab.bounding_box(css(".icicle[aria-current]"))
+
+      // A page scrolls by whole pixels.
+      expect box.y > -1.0 and box.y + box.height < F64(height + 1)
+      expect not box.overlaps(tab.bounding_box(css(".desk")))
+    }
+
+    player.press_note(tab, player.coach(tab).cut_last(' ').1?.replace(".", "") else "")
+  }
+}
+
+test "the message fits across a phone" {
+  tab = saves.open_with(:songs, `{"last_song":99}`)
+  tab.resize(320, 568)
+  expect player.tells_of_damage(tab) and not tab.overflows_horizontally(css("html"))
+}
+
+test "the top bar is one row on a phone, and the room fits across it" {
+  set_time_limit(120s)
+  tab = open_tab("/")
+  tab.resize(each(320, 360), 640)
+  title = tab.bounding_box(css("h1"))
+  expect tab.bounding_box("How to play").y < title.y + title.height
+  tab.click("Practice")
+  expect not tab.overflows_horizontally(css(".floor"))
+}
+
+test "the entry fits across a phone, with the longest title" {
+  set_time_limit(120s)
+  tab = open_tab("/")
+  tab.resize(320, 640)
+  open_song(tab, 32)
+  player.thaw(tab, 32)
+  tab.click("Practice")
+  expect tab.count(css("#this-song li")) == 4 and not tab.overflows_horizontally(css(".floor"))
+}
+
+test "a question and its verdict fit a 360 by 640 phone, and nothing moves at Check" {
+  set_time_limit(120s)
+  (asked, given) = each(
+    (Drill.sol, Drill.la),
+    (:same, :higher),
+    (:mi_sol_la, :do_re_mi),
+    (:do_re_la, :do_mi_sol),
+    (:re_mi_sol_la, :do_re_mi_sol),
+  )
+  tab = open_tab("/")
+  tab.resize(360, 640)
+  pupil.begin(tab, asked)
+  wait(1s)
+  before = tab.bounding_boxes(css(".question > *:not(#verdict)"))
+  pupil.answer(tab, given)
+  wait(1s)
+  tab.scroll_by(css("#verdict"), 0.0, 500.0)
+  expect tab.bounding_boxes(css(".question > *:not(#verdict)")) == before
+  for box in tab.bounding_boxes(css(".room button, .question h3, #verdict > *, .mark")) {
+    expect box.x >= 0.0
+      and box.x + box.width <= 360.0
+      and box.y >= 0.0
+      and box.y + box.height <= 640.0
+  }
 }
