@@ -77,3 +77,26 @@ test "the last two songs can be played through, and lead back to the songbook" {
 
   expect tab.texts(css("#tally")) == ["2 of 36 thawed, 2 by ear"]
 }
+
+test "choosing the song that's already open keeps its mode, its hint and its Undo" {
+  tab = open_tab("/")
+  tune(tab, 1, 1, "la")
+  tab.click("Hint")
+  tab.click("Pencil")
+  open_song(tab, 1)
+  expect tab.count(role(:dialog)) == 0
+    and tab.texts(css(".modes [aria-pressed=true]")) == ["Pencil"]
+  expect player.coach(tab).starts_with("The icicle in row 1, column 1 is out of tune.")
+  tab.click("Undo")
+  expect drawn_notes(tab) == "- - - - - la" and tab.count(css(".tone-hint")) == 0
+}
+
+test "a bird whistles on when the songbook is opened" {
+  tab = open_tab("/")
+  open_song(tab, 36)
+  tab.click("Whistle the steps of column 1")
+  hushes = Speaker.hush.calls.size
+  tab.click("Songbook")
+  wait(1s)
+  expect tab.count(css(".bird.calling")) == 1 and Speaker.hush.calls.size == hushes
+}

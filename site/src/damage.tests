@@ -1,5 +1,5 @@
 // What a player sees of a damaged save. salvage.tests tries many more kinds of damage.
-import test_tabs { BrowserTab, css, open_tab }
+import test_tabs { css, open_blank_tab, open_tab }
 import ./hat { Hat }
 import ./player { Ear, drawn_notes, is_thawed, look_up, open_song, tells_of_damage, thaw, tune }
 import ./pupil { RiggedHat, drawn_streaks }
@@ -196,4 +196,25 @@ test "one message tells of damage to songs and streaks, and one press dismisses 
   expect not tells_of_damage(first)
   first.click("Practice")
   expect drawn_streaks(first) == [(:do, 3)]
+}
+
+test "each save keeps its own damaged text aside, and later damage replaces only that one" {
+  (songs, streaks) = (`{"last_song":99,"awards":[[1,"by_ear"]]}`, `{"streaks":[["do",3],["fa",1]]}`)
+  tab = open_blank_tab()
+  saves.overwrite(tab, :songs, songs)
+  saves.overwrite(tab, :streaks, streaks)
+  tab.visit("/")
+  tab.click("Dismiss")
+  tune(tab, 1, 1, "mi")
+  tab.reload()
+  expect not tells_of_damage(tab)
+  expect saves.kept_aside(tab, :songs) == some(songs)
+  expect saves.kept_aside(tab, :streaks) == some(streaks)
+
+  later = `{"streaks":[["re",9]]}`
+  saves.overwrite(tab, :streaks, later, is_heard: false)
+  tab.reload()
+  expect tells_of_damage(tab) and saves.kept_aside(tab, :streaks) == some(later)
+  expect saves.kept_aside(tab, :songs) == some(songs) and drawn_notes(tab) == "mi - - - - la"
+  expect look_up(tab, 1) == ["1 of 36 thawed, 1 by ear", "1. First Frost, thawed by ear"]
 }

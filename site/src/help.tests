@@ -1,4 +1,4 @@
-import test_tabs { css, open_tab, role }
+import test_tabs { css, open_tab, role, wait }
 import ./player { Ear, last_heard }
 import ./speaker { Speaker }
 
@@ -14,6 +14,19 @@ test "the help plays a sample of each whistle, and no bird in the grid joins in"
 
   tab.click("Close")
   expect tab.count(role(:dialog)) == 0
+}
+
+test "a bird whistles on when the help is opened, until a sample cuts it off" {
+  tab = open_tab("/")
+  player.open_song(tab, 36)
+  tab.click("Whistle the steps of column 1")
+  (plays, hushes) = (Speaker.play.calls.size, Speaker.hush.calls.size)
+  tab.click("How to play")
+  wait(1s)
+  expect tab.count(css(".bird.calling")) == 1 and Speaker.hush.calls.size == hushes
+  tab.click(role(:button, "lower"))
+  expect tab.count(css(".calling")) == 0 and Speaker.hush.calls.size == hushes + 1
+  expect Speaker.play.calls.size == plays + 1 and last_heard() == [[:slide(1750, 1300)]]
 }
 
 test "the help explains the practice room, and lists its keys" {

@@ -1,7 +1,7 @@
-import test_tabs { open_tab }
+import test_tabs { css, open_tab }
 import ./hat { Hat }
 import ./player { Ear, last_heard, press_all }
-import ./pupil { RiggedHat, begin, picked, verdict }
+import ./pupil { RiggedHat, answer, begin, go_on, picked, verdict }
 import ./speaker { Speaker }
 
 with test_tabs, Speaker = Ear {}, Hat = RiggedHat {}
@@ -36,4 +36,33 @@ test "1 to 5 pick the notes, once however long a key is held" {
     tab.key_up("{i + 1}")
     expect picked(tab).size == i + 1 and picked(tab).last() == some(name)
   }
+}
+
+test "1 and C play nothing on the list of lessons" {
+  tab = open_tab("/")
+  tab.click("Practice")
+  plays = Speaker.play.calls.size
+  press_all(tab, "1 c")
+  expect Speaker.play.calls.size == plays
+}
+
+test "on the score, 1 and C play nothing, and Enter plays a missed note that was clicked" {
+  set_time_limit(120s)
+  tab = open_tab("/")
+  player.use_chromium(tab)
+  begin(tab, :la)
+  answer(tab, :mi)
+  for _ in 2..=10 {
+    go_on(tab, :do)
+    answer(tab, :do)
+  }
+
+  tab.click("Next")
+  plays = Speaker.play.calls.size
+  press_all(tab, "1 c")
+  expect Speaker.play.calls.size == plays
+  tab.click(css("#sound-la"))
+  tab.press("enter")
+  expect Speaker.play.calls.size == plays + 2 and last_heard() == [[:chime(900)]]
+  expect tab.is_visible("You got 9 of 10 right")
 }

@@ -25,6 +25,31 @@ fn count_wide_enough(tab: BrowserTab, selector: Str) -> Int {
   tab.bounding_boxes(css(selector)).count(box => box.width >= 32.0)
 }
 
+type DeskPlace = below_the_window | on_the_bottom_edge | beside_the_grid
+
+test "the desk changes its place at 568 and 961 pixels wide, and at 432 high" {
+  set_time_limit(120s)
+  tab = open_window(1280, 800, each(Pointer.all))
+  tab.set_frame_rate(4)
+  open_song(tab, 36)
+  for (width, height, place) in [
+    (567, 431, DeskPlace.below_the_window),
+    (567, 432, :on_the_bottom_edge),
+    (960, 1000, :on_the_bottom_edge),
+    (568, 431, :beside_the_grid),
+    (961, 1000, :beside_the_grid),
+  ] {
+    tab.resize(width, height)
+    (desk, grid) = (tab.bounding_box(css(".desk")), tab.bounding_box(css(".grid")))
+    expect tab.bounding_box(css(".page")).y == 0.0
+    expect match place {
+      :below_the_window => desk.y >= F64(height)
+      :on_the_bottom_edge => desk.y >= 0.0 and (desk.y + desk.height - F64(height)).abs() < 0.5
+      :beside_the_grid => desk.x >= grid.x + grid.width
+    }
+  }
+}
+
 test "song 1 can be thawed by taps in half of a phone's split screen" {
   set_time_limit(120s)
   tab = open_window(390, 380, :touch)
