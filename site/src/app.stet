@@ -46,7 +46,8 @@ type Overlay = songbook | help
 var overlay: Overlay? = none
 
 view Page() {
-  <div class="page" on.keydown={keyboard.handle(event)}>
+  // The room keeps its keys to itself, but a browser may have let the focus fall out of it.
+  <div class="page" on.keydown={if practice.stage is :closed { keyboard.handle(event) }}>
     <Scenery is_dawn={game.is_thawed}/>
     <div on.pointerup={stray.note_press_on_page()}>
       <TopBar/>

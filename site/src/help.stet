@@ -6,6 +6,7 @@ import ./callers { BellPicture, BirdPicture }
 import ./icicle { Icicle }
 import ./keyboard
 import ./playback
+import ./room_keys
 import ./scale { Step }
 import ./score
 
@@ -27,7 +28,7 @@ pub view Help(on.close) {
     </details>
     <details>
       <summary>"Keys in the practice room"</summary>
-      <shortcuts.Sheet class="keys" commands={keyboard.practice_commands}/>
+      <shortcuts.Sheet class="keys" commands={room_keys.commands}/>
       <p class="muted">
         "Each question begins on Check and then moves to Next, so Enter does both."
       </p>

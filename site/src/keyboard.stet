@@ -1,9 +1,8 @@
-// Playing from the keyboard. The help's list of keys comes from the same commands.
-import widgets/shortcuts { Command, Keys }
+// Playing a song from the keyboard. The help's list of keys comes from the same commands.
+import widgets/shortcuts { Command }
 import ./board { Place }
 import ./clues { Spot }
 import ./game { Mode }
-import ./practice
 import ./scale { Note }
 
 pub type Action =
@@ -20,64 +19,34 @@ pub type Action =
   | undo
   | redo
 
-fn command<T>(keys: Keys, label: Str, take id: T) -> Command<T> { Command { id, label, keys } }
-
 pub const commands: List<Command<Action>> = [
-  command("1", "do", :press(:do)),
-  command("2", "re", :press(:re)),
-  command("3", "mi", :press(:mi)),
-  command("4", "sol", :press(:sol)),
-  command("5", "la", :press(:la)),
-  command("up", "Move up", :move(down: -1, across: 0)),
-  command("down", "Move down", :move(down: 1, across: 0)),
-  command("left", "Move left", :move(down: 0, across: -1)),
-  command("right", "Move right", :move(down: 0, across: 1)),
-  command("c", "Ring this row's chord", :ring_chord),
-  command("shift+c", "Hear your row", :rehearse_row),
-  command("w", "Whistle this column", :whistle),
-  command("shift+w", "Hear your column", :rehearse_column),
-  command("s", "Guess the step above", :cycle_step),
-  command("t", "Tune", :choose(:tune)),
-  command("p", "Pencil", :choose(:pencil)),
-  command("l", "Listen", :choose(:listen)),
-  command("h", "Hint", :hint),
-  command("backspace", "Clear", :clear),
-  command("delete", "Clear", :clear),
-  command("mod+z", "Undo", :undo),
-  command("mod+shift+z", "Redo", :redo),
-]
-
-// A choice is a note or a whistle, counted from the left.
-pub type PracticeAction = choose(Size) | play_again | leave
-
-pub const practice_commands: List<Command<PracticeAction>> = [
-  command("1", "do, or higher", :choose(0)),
-  command("2", "re, or lower", :choose(1)),
-  command("3", "mi, or same", :choose(2)),
-  command("4", "sol", :choose(3)),
-  command("5", "la", :choose(4)),
-  command("c", "Play it again", :play_again),
-  command("escape", "Leave the room", :leave),
+  Command { keys: "1", label: "do", id: :press(:do) },
+  Command { keys: "2", label: "re", id: :press(:re) },
+  Command { keys: "3", label: "mi", id: :press(:mi) },
+  Command { keys: "4", label: "sol", id: :press(:sol) },
+  Command { keys: "5", label: "la", id: :press(:la) },
+  Command { keys: "up", label: "Move up", id: :move(down: -1, across: 0) },
+  Command { keys: "down", label: "Move down", id: :move(down: 1, across: 0) },
+  Command { keys: "left", label: "Move left", id: :move(down: 0, across: -1) },
+  Command { keys: "right", label: "Move right", id: :move(down: 0, across: 1) },
+  Command { keys: "c", label: "Ring this row's chord", id: :ring_chord },
+  Command { keys: "shift+c", label: "Hear your row", id: :rehearse_row },
+  Command { keys: "w", label: "Whistle this column", id: :whistle },
+  Command { keys: "shift+w", label: "Hear your column", id: :rehearse_column },
+  Command { keys: "s", label: "Guess the step above", id: :cycle_step },
+  Command { keys: "t", label: "Tune", id: :choose(:tune) },
+  Command { keys: "p", label: "Pencil", id: :choose(:pencil) },
+  Command { keys: "l", label: "Listen", id: :choose(:listen) },
+  Command { keys: "h", label: "Hint", id: :hint },
+  Command { keys: "backspace", label: "Clear", id: :clear },
+  Command { keys: "delete", label: "Clear", id: :clear },
+  Command { keys: "mod+z", label: "Undo", id: :undo },
+  Command { keys: "mod+shift+z", label: "Redo", id: :redo },
 ]
 
 var listener = shortcuts.Listener()
 
-pub fn handle_in_practice(event: KeyEvent) {
-  action = @listener.press(event, practice_commands) else return
-  if event.repeat { return }
-  match action {
-    :choose(position) => if practice.stage is :asking(current)
-        and current.lesson().choices().get(position) is some(choice) {
-      practice.press(choice)
-    }
-    :play_again => practice.play_question()
-    :leave => practice.leave()
-  }
-}
-
 pub fn handle(event: KeyEvent) {
-  // The room keeps its keys to itself, but a browser may have let the focus fall out of it.
-  if practice.stage is not :closed { return }
   action = @listener.press(event, commands) else return
 
   // A key that's held down would otherwise hammer a note, or run through both parts of a hint.

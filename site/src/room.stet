@@ -2,10 +2,10 @@
 import icons { Icon }
 import widgets/dialog
 import ./callers { LessonPicture }
-import ./keyboard
 import ./lessons { Drill, Lesson }
 import ./practice
 import ./question { Question }
+import ./room_keys
 import ./round { Round, question_count }
 import ./streaks
 import ./topic { Topic }
@@ -26,7 +26,7 @@ pub view Room(song_title: Str, song: Topic) {
     class="room"
     aria-label="Practice room"
     on.close={practice.leave()}
-    on.keydown={keyboard.handle_in_practice(event)}
+    on.keydown={room_keys.handle(event)}
     on.mousedown={
       if practice.stage is :asking(current) { question.keep_focus_onward(current, event) }
     }
