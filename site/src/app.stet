@@ -117,7 +117,7 @@ view DamageNotice() {
 view Desk() {
   <div class="desk">
     <Coach/>
-    <controls.Notes on.press={game.press(value)}/>
+    <controls.Notes/>
     <div class="drawer">
       if game.is_thawed {
         <controls.Encore on.browse={@overlay = :songbook}/>

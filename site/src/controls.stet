@@ -1,33 +1,18 @@
-// The five notes, and the tools that go with them.
+// A song's five notes, and the tools that go with them.
 import icons { Icon }
 import widgets/dialog
-import ./badge { Badge }
+import ./bars { Bar, Bars }
 import ./game { Mode }
-import ./playback
-import ./round { Verdict }
 import ./scale { Note }
 import ./songbook { Song }
 import ./stray
 
-// Only the practice room has picks and a verdict.
-pub view Notes(on.press: Note, picked: List<Note>? = none, verdict: Verdict? = none) {
-  <div class="notes" role="group" aria-label="Notes, from low to high">
+pub view Notes() {
+  <Bars>
     for note in Note.all {
-      mark = verdict?.mark(:note(note))
-      <button
-        class="plain note"
-        data-note={note.name}
-        style.--rank={Int(note)}
-        aria-pressed={picked.map(notes => notes.has(note))}
-        on.click={on.press(note)}
-        class.ringing={playback.singers.has(:bar(note))}
-        class.marked={mark is not none}
-      >
-        {note.name}
-        if mark is some(shown) { <Badge mark={shown}/> }
-      </button>
+      <Bar note={note} on.click={game.press(note)}>{note.name}</Bar>
     }
-  </div>
+  </Bars>
 }
 
 table icon_for(mode: Mode) -> icons.Drawing {

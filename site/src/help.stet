@@ -2,9 +2,9 @@
 import icons { Icon }
 import widgets/dialog
 import widgets/shortcuts
-import ./callers { BellPicture, BirdPicture }
 import ./icicle { Icicle }
 import ./keyboard
+import ./pictures { BellPicture, BirdPicture }
 import ./playback
 import ./room_keys
 import ./scale { Step }

@@ -41,6 +41,24 @@ strong {
 .whistles button { position: relative; height: 3.9rem; font-size: 1rem; }
 .whistles [aria-pressed="true"] { background: var(--snow); color: var(--ink); }
 
+/* A pick has a tick until it's marked, and a light has to stand out from that. */
+.note.choice { position: relative; }
+.note.choice.ringing { translate: 0 -0.4rem; filter: brightness(1.15) drop-shadow(0 0 0.9rem var(--tint)); }
+.choice[aria-pressed="true"] { box-shadow: inset 0 0 0 2px var(--ink), 0 0 0 2px var(--snow); }
+
+.choice[aria-pressed="true"]:not(.marked)::after {
+  content: "✓" / "";
+  position: absolute;
+  top: -0.5rem;
+  right: -0.25rem;
+  width: 1.3rem;
+  border-radius: 50%;
+  background: var(--snow);
+  font-size: 0.85rem;
+  line-height: 1.3rem;
+}
+
 @media (forced-colors: active) {
+  .choice[aria-pressed="true"] { box-shadow: inset 0 0 0 2px var(--ink), 0 0 0 3px Highlight; }
   .whistles [aria-pressed="true"] { background: Highlight; color: HighlightText; }
 }

@@ -2,13 +2,13 @@
 import browser
 import icons { Icon }
 import ./badge { Badge }
-import ./callers { Teacher }
-import ./controls
+import ./bars { Bar, Bars }
 import ./lessons { Lesson }
+import ./pictures { arrow_for }
 import ./practice
 import ./round { Round, Verdict, question_count }
-import ./scale { Step }
-import ./tags
+import ./scale { Note, Step }
+import ./teacher { Teacher }
 
 pub view Question(current: Round) {
   live lesson = current.lesson()
@@ -19,7 +19,7 @@ pub view Question(current: Round) {
       <h3>"Question {current.number} of {question_count}"</h3>
       <p>"{current.topic.label()}: {practice.learned.tally(current.topic)}"</p>
     </hgroup>
-    <Teacher lesson={@lesson} on.click={practice.play_question()}/>
+    <Teacher lesson={@lesson} on.press={practice.play_question()}/>
     <div id="verdict" role="status">
       if current.verdict() is some(verdict) {
         <strong class.right={verdict.is_right()}>
@@ -45,11 +45,7 @@ pub view Question(current: Round) {
     if @lesson == :whistles {
       <Whistles current={current}/>
     } else {
-      <controls.Notes
-        picked={lessons.notes_in(current.picks)}
-        verdict={current.verdict()}
-        on.press={practice.press(:note(value))}
-      />
+      <Notes current={current}/>
     }
     <div class="onward">
       // Check holds the focus even while it doesn't work, so that Enter is all it takes to go on.
@@ -85,6 +81,24 @@ pub fn keep_focus_onward(current: Round, press: PointerEvent) {
   if document.get_element_by_id(id) is some(button) { button.focus(prevent_scroll: true) }
 }
 
+view Notes(current: Round) {
+  <Bars>
+    for note in Note.all {
+      mark = current.verdict()?.mark(:note(note))
+      <Bar
+        note={note}
+        class="choice"
+        class.marked={mark is not none}
+        aria-pressed={current.picks.has(:note(note))}
+        on.click={practice.press(:note(note))}
+      >
+        {note.name}
+        if mark is some(shown) { <Badge mark={shown}/> }
+      </Bar>
+    }
+  </Bars>
+}
+
 view Whistles(current: Round) {
   <div class="whistles" role="group" aria-label="Whistles">
     for step in Step.all {
@@ -92,7 +106,7 @@ view Whistles(current: Round) {
         aria-pressed={current.picks.has(:whistle(step))}
         on.click={practice.press(:whistle(step))}
       >
-        <Icon name={tags.icon_for(step)}/>{step.name}
+        <Icon name={arrow_for(step)}/>{step.name}
         if current.verdict()?.mark(:whistle(step)) is some(mark) { <Badge mark={mark}/> }
       </button>
     }

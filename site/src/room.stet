@@ -1,13 +1,13 @@
 // The practice room, which covers the song and leaves it as it was.
 import icons { Icon }
 import widgets/dialog
-import ./callers { LessonPicture }
 import ./lessons { Drill, Lesson }
 import ./practice
 import ./question { Question }
 import ./room_keys
 import ./round { Round, question_count }
 import ./streaks
+import ./teacher { LessonPicture }
 import ./topic { Topic }
 
 // `song` has no chords unless the open song's may be practiced.

@@ -3,8 +3,9 @@
 import icons { Icon }
 import ./clues { Spot }
 import ./game
+import ./pictures { arrow_for }
 import ./playback
-import ./scale { Step }
+import ./scale
 
 // This hangs under a row's bell.
 pub view Slate(row: Size) {
@@ -31,12 +32,6 @@ pub view Slate(row: Size) {
   </button>
 }
 
-pub table icon_for(step: Step) -> icons.Drawing {
-  :higher => icons.move_up_right
-  :lower  => icons.move_down_right
-  :same   => icons.move_right
-}
-
 // This sits between an icicle and the one above it, and glows while the bird whistles that step.
 pub view StepTag(spot: Spot) {
   live step = if game.reveals_clues {
@@ -57,6 +52,6 @@ pub view StepTag(spot: Spot) {
     tabindex="-1"
     on.click={game.cycle_step(spot)}
   >
-    if @step is some(known) { <Icon name={icon_for(known)}/><b>{known.name}</b> } else { "?" }
+    if @step is some(known) { <Icon name={arrow_for(known)}/><b>{known.name}</b> } else { "?" }
   </button>
 }
