@@ -1,4 +1,5 @@
-// What a player sees of a damaged save. salvage.tests tries many more kinds of damage.
+// What a player sees of a damaged save. saved_progress.tests and saved_streaks.tests try many more
+// kinds of damage.
 import test_tabs { css, open_blank_tab, open_tab }
 import ./hat { Hat }
 import ./player { Ear, drawn_notes, is_thawed, look_up, open_song, tells_of_damage, thaw, tune }
@@ -8,7 +9,7 @@ import ./speaker { Speaker }
 
 with test_tabs, Speaker = Ear {}, Hat = RiggedHat {}
 
-test "a first visit and a sound save show no message, and keep nothing aside" {
+test "a first visit and an undamaged save show no message, and keep nothing aside" {
   tab = open_tab("/")
   expect not tells_of_damage(tab)
   thaw(tab, 1)

@@ -8,6 +8,7 @@ import ./playback
 import ./progress { Progress }
 import ./rehearsal
 import ./salvage
+import ./saved_progress
 import ./scale { Note }
 import ./score
 import ./songbook { Song }
@@ -22,8 +23,14 @@ pub table Mode | label: Str {
 
 const save_key = "icicle-choir"
 
-live saved =
-  storage.slot(save_key, Progress(), from_text: salvage.read, on.outside_change: forget_the_past())
+live saved = storage.slot(
+  save_key,
+  Progress(),
+  from_text: saved_progress.read,
+  on.outside_change: forget_the_past(),
+)
+
+live keeper = salvage.keeper(@saved, save_key, @saved.value.was_damaged)
 
 // Each tab keeps its own song open.
 pub var song = @saved.value.last_song
@@ -49,22 +56,7 @@ pub live shows_written = @saved.value.shows_written(@song, @puzzle)
 pub live reveals_clues = @saved.value.reveals_clues(@song, @puzzle)
 pub live chords_to_practice = @saved.value.chords_to_practice(@song, @puzzle)
 
-fn keep_damaged_text() { salvage.keep_damaged_text<Progress>(save_key) }
-
-// The copy is there as soon as the page tells of the damage.
-task keep_damaged_text_at_once {
-  run while @saved.value.was_damaged
-
-  keep_damaged_text()
-}
-
-// The text that this replaces may have been damaged since the tab last heard of it.
-fn change_progress<R: Owned>(make_change: pure fn(edit Progress) -> R) -> R {
-  keep_damaged_text()
-  @saved.change(make_change)
-}
-
-pub fn dismiss_damage() { change_progress(it => it.dismiss_damage()) }
+pub fn dismiss_damage() { @keeper.change(it => it.dismiss_damage()) }
 
 pub live selected: Place = match @chosen {
   none => :icicle(first_to_tune())
@@ -91,7 +83,7 @@ pub fn open(number: Song) {
   @chosen = none
   @mode = :tune
   forget_the_past()
-  change_progress(it => it.open(number))
+  @keeper.change(it => it.open(number))
 }
 
 // A thawed grid is left alone, so that a stray press can't spoil it.
@@ -107,7 +99,7 @@ fn change(make_change: fn(edit Board)) {
 fn save(work: Work) {
   if work.tuned != @board.work.tuned { @hint = none }
   (number, seen, changed) = (@song, @board.work, Board { puzzle: @puzzle, work })
-  change_progress(it => it.record(number, seen, changed))
+  @keeper.change(it => it.record(number, seen, changed))
   if @is_thawed { play_tune() }
 }
 
@@ -129,13 +121,13 @@ pub fn refreeze() {
   (number, current) = (@song, @puzzle)
   playback.silence()
   forget_the_past()
-  change_progress(it => it.refreeze(number, current))
+  @keeper.change(it => it.refreeze(number, current))
 }
 
 // The first press says where to look, and the second explains.
 pub fn ask_for_hint() {
   (number, current) = (@song, @puzzle)
-  found = change_progress(it => it.take_hint(number, current)) else return
+  found = @keeper.change(it => it.take_hint(number, current)) else return
   @hint_presses = if @hint is none { 1 } else { @hint_presses + 1 }
   @chosen = :icicle(found.spot)
   @mode = :tune
@@ -148,7 +140,7 @@ pub fn choose_mode(wanted: Mode) { @mode = wanted }
 
 pub fn show_written(is_shown: Bool) {
   (number, seen) = (@song, @board)
-  change_progress(it => it.show_written(number, seen, is_shown))
+  @keeper.change(it => it.show_written(number, seen, is_shown))
 }
 
 pub fn is_selected(place: Place) -> Bool { @selected == place and not @is_thawed }

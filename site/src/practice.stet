@@ -5,6 +5,7 @@ import ./lessons { Choice, Drill }
 import ./playback
 import ./round { Round, question_count }
 import ./salvage
+import ./saved_streaks
 import ./score
 import ./streaks { Streaks }
 import ./topic { Topic }
@@ -15,24 +16,13 @@ pub type Stage = closed | choosing(suggested: Topic) | asking(Round) | over(Roun
 // answer in one tab doesn't cost another its Undo.
 const save_key = "icicle-choir-practice"
 
-live saved = storage.slot(save_key, Streaks(), from_text: salvage.read_streaks)
+live saved = storage.slot(save_key, Streaks(), from_text: saved_streaks.read)
+live keeper = salvage.keeper(@saved, save_key, @saved.value.was_damaged)
 
 pub live learned = @saved.value
 pub var stage = Stage.closed
 
-task keep_damaged_text_at_once {
-  run while @learned.was_damaged
-
-  salvage.keep_damaged_text<Streaks>(save_key)
-}
-
-// The text that this replaces may have been damaged since the tab last heard of it.
-fn change_streaks(make_change: pure fn(edit Streaks)) {
-  salvage.keep_damaged_text<Streaks>(save_key)
-  @saved.change(make_change)
-}
-
-pub fn dismiss_damage() { change_streaks(it => it.dismiss_damage()) }
+pub fn dismiss_damage() { @keeper.change(it => it.dismiss_damage()) }
 
 fn go_to(wanted: Stage) {
   playback.silence()
@@ -42,7 +32,7 @@ fn go_to(wanted: Stage) {
 pub fn show_lessons(suggested: Topic) { go_to(:choosing(suggested)) }
 pub fn leave() { go_to(:closed) }
 
-pub fn forget() { change_streaks(it => it.forget()) }
+pub fn forget() { @keeper.change(it => it.forget()) }
 
 pub fn hear(answer: [Choice]) { playback.perform(lessons.score_for(answer)) }
 
@@ -70,7 +60,7 @@ pub fn press(choice: Choice) {
 pub fn check() {
   :asking(current) = edit @stage else return
   verdict = current.check() else return
-  change_streaks(it => it.record(verdict))
+  @keeper.change(it => it.record(verdict))
 }
 
 pub fn play_one_at_a_time(drill: Drill) { playback.perform(lessons.one_at_a_time(drill)) }

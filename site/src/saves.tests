@@ -25,3 +25,16 @@ pub fn kept_aside(tab: BrowserTab, save: Save) -> Text? { tab.stored(:local, "{s
 pub fn overwrite(tab: BrowserTab, save: Save, saved: Str?, is_heard: Bool = true) {
   tab.store(:local, save.key, saved, is_heard: is_heard)
 }
+
+// None of these is a note, a song or an award.
+pub const junk: List<Text> = [
+  `"fa"`,
+  `99`,
+  `-1`,
+  `1.5`,
+  `1e999`,
+  `null`,
+  `[[]]`,
+  `{"row":1,"row":2}`,
+  "[".repeat(300) + "]".repeat(300),
+]

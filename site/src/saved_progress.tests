@@ -1,6 +1,7 @@
 import random
 import ./board { Board }
 import ./clues { Spot }
+import ./saves { junk }
 import ./songbook { compose }
 
 // Song 1 is thawed by ear, and song 2 is thawed with written clues. Song 3 has had a hint, and has
@@ -27,35 +28,23 @@ fn played() -> Progress {
   progress
 }
 
-// Reads the save with the one place that says `sound` changed to `damaged`.
-fn read_with(sound: Str, damaged: Str) -> Progress {
+// Reads the save with the one place that says `intact` changed to `damaged`.
+fn read_with(intact: Str, damaged: Str) -> Progress {
   text = json.encode(played())
-  expect text.split_text(sound).list().size == 2
-  progress = read(text.replace(sound, damaged)) else panic("any text gives some progress")
+  expect text.split_text(intact).list().size == 2
+  progress = read(text.replace(intact, damaged)) else panic("any text gives some progress")
   expect progress.was_damaged
   progress
 }
 
-const junk: List<Text> = [
-  `"fa"`,
-  `99`,
-  `-1`,
-  `1.5`,
-  `1e999`,
-  `null`,
-  `[[]]`,
-  `{"row":1,"row":2}`,
-  "[".repeat(300) + "]".repeat(300),
-]
-
-test "a sound save reads back as it was, with no damage" {
+test "an undamaged save reads back as it was, with no damage" {
   expect read(json.encode(played())) == some(played()) and not played().was_damaged
 }
 
 test "junk for any value in a song's work blanks that work, and costs nothing else" {
-  sound = played()
+  intact = played()
   song: Song = each(1..=3)
-  work = json.encode(sound.attempt(song).work)
+  work = json.encode(intact.attempt(song).work)
   value = each(`"row":0`, `"column":0`, `"mi"`, `"guessed_steps":[`)
   (before, after) = work.cut_text(value)
   spoiled = match value.cut(':') {
@@ -65,12 +54,12 @@ test "junk for any value in a song's work blanks that work, and costs nothing el
   }
 
   found = read_with(work, "{before}{spoiled}{after else panic("each song has all four")}")
-  expect found.attempt(song) == Attempt { ..sound.attempt(song), work: Work {} }
+  expect found.attempt(song) == Attempt { ..intact.attempt(song), work: Work {} }
   for other in 1..=3 {
-    expect other == song or found.attempt(other) == sound.attempt(other)
+    expect other == song or found.attempt(other) == intact.attempt(other)
   }
 
-  expect found.awards == sound.awards and found.last_song == 3
+  expect found.awards == intact.awards and found.last_song == 3
 }
 
 test "an award that can't be read, or is for no song, is left out" {
@@ -81,11 +70,11 @@ test "an award that can't be read, or is for no song, is left out" {
 }
 
 test "an attempt that can't be read at all, or is for no song, leaves the rest" {
-  sound = played()
-  (attempt, bad) = (json.encode(sound.attempt(2)), each(junk))
+  intact = played()
+  (attempt, bad) = (json.encode(intact.attempt(2)), each(junk))
   found = read_with("[2,{attempt}]", each("[2,{bad}]", "[{bad},{attempt}]", bad))
-  expect found.attempt(2) == Attempt {} and found.awards == sound.awards
-  expect found.attempt(1) == sound.attempt(1) and found.attempt(3) == sound.attempt(3)
+  expect found.attempt(2) == Attempt {} and found.awards == intact.awards
+  expect found.attempt(1) == intact.attempt(1) and found.attempt(3) == intact.attempt(3)
 }
 
 test "a last song that doesn't exist is song 1" {
@@ -95,10 +84,10 @@ test "a last song that doesn't exist is song 1" {
 }
 
 test "a list that's lost altogether leaves the other one" {
-  sound = played()
-  expect read_with(json.encode(sound.awards), each(junk)).attempts == sound.attempts
-  expect read_with(json.encode(sound.attempts), "7").awards == sound.awards
-  expect read_with(`"awards"`, `"awrds"`).attempts == sound.attempts
+  intact = played()
+  expect read_with(json.encode(intact.awards), each(junk)).attempts == intact.attempts
+  expect read_with(json.encode(intact.attempts), "7").awards == intact.awards
+  expect read_with(`"awards"`, `"awrds"`).attempts == intact.attempts
 }
 
 test "a name that no save has is reported, and costs nothing" {
@@ -108,11 +97,11 @@ test "a name that no save has is reported, and costs nothing" {
 }
 
 test "a record of help that can't be read leaves the work, and a switch that's on stands for it" {
-  sound = played()
+  intact = played()
   song: Song = each(1..=3)
-  attempt = json.encode(sound.attempt(song))
+  attempt = json.encode(intact.attempt(song))
   found = read_with(attempt, attempt.replace(`"had_help":`, `"had_help":"yes","was":`))
-  expect found.attempt(song) == Attempt { ..sound.attempt(song), had_help: song == 2 }
+  expect found.attempt(song) == Attempt { ..intact.attempt(song), had_help: song == 2 }
 }
 
 test "a song that's listed twice keeps its first attempt and its best award" {
@@ -126,39 +115,18 @@ test "a slip in a song's work that leaves it JSON never costs another song or an
   seed: u16,
 ) {
   var rng = random.new(seed)
-  sound = played()
+  intact = played()
   song: Song = rng.between(1, 3)
-  work = json.encode(sound.attempt(song).work)
+  work = json.encode(intact.attempt(song).work)
   for _ in 0..20 {
     at = rng.below(work.size)
     slipped = "{work[..at]}{["", "x", "7", "-", " "][rng.below(5)]}{work[at + 1..]}"
     _ = json.parse(slipped) catch _ { continue }
-    found = read(json.encode(sound).replace(work, slipped)) else panic("there's always progress")
+    found = read(json.encode(intact).replace(work, slipped)) else panic("there's always progress")
     for other in 1..=3 {
-      expect other == song or found.attempt(other) == sound.attempt(other)
+      expect other == song or found.attempt(other) == intact.attempt(other)
     }
 
-    expect found.awards == sound.awards and found.had_help(song) == sound.had_help(song)
+    expect found.awards == intact.awards and found.had_help(song) == intact.had_help(song)
   }
-}
-
-fn streaks_in(text: Str) -> List<(Drill, Int)> {
-  found = read_streaks(text) else panic("any text gives some streaks")
-  expect found.was_damaged
-  Drill.all.filter(drill => found.get(drill) > 0).map(drill => (drill, found.get(drill)))
-}
-
-test "junk for a streak, its sound or its whole entry costs only that streak" {
-  bad = each(junk + ["4"])
-  entry = each("[\"re\",{bad}]", "[{bad},2]", bad)
-  expect streaks_in("\{\"streaks\":[[\"do\",3],{entry},[\"mi_la\",1]]}") == [(:do, 3), (:mi_la, 1)]
-}
-
-test "a sound that's listed twice keeps its first streak, and an unknown name costs nothing" {
-  expect streaks_in(`{"streaks":[["do",1],["do",3],["re",2]]}`) == [(:do, 1), (:re, 2)]
-  expect streaks_in(`{"tempo":3,"streaks":[["do",1]],"was_damaged":"no"}`) == [(:do, 1)]
-}
-
-test "text that isn't a save of streaks has none" {
-  expect streaks_in(each("", "[]", "null", `{"streaks":7}`, `{"streaks":[["do",3`)) == []
 }
