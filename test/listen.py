@@ -15,7 +15,7 @@ SCALE = {"do": 0, "re": 200, "mi": 400, "sol": 700, "la": 900}
 # Few people can hear that a note is this many cents out of tune.
 TOLERANCE = 5
 
-# Song 36, as in site/src/sheets.tests.
+# Song 36, as in site/src/testing/sheets.tests.
 THE_LONG_THAW = [
     "la re sol mi", "do re la sol", "sol mi re do", "sol la do mi", "re mi la sol", "la mi do sol",
 ]

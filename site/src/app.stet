@@ -2,26 +2,26 @@
 import icons { Icon }
 import widgets/dialog
 import widgets/tooltips
-import ./coach { Coach }
 import ./contents { Contents }
-import ./controls
-import ./game
-import ./grid { Grid }
-import ./hat { Chance, Hat }
 import ./help { Help }
-import ./hints
-import ./keyboard
-import ./lessons
-import ./practice
-import ./progress
-import ./room { Room }
-import ./round
 import ./scenery { Scenery }
-import ./songbook
-import ./speaker { Speaker }
-import ./stray
-import ./streaks
-import ./synth { Synth }
+import ./room/hat { Chance, Hat }
+import ./room/lessons
+import ./room/practice
+import ./room/room { Room }
+import ./room/round
+import ./room/streaks
+import ./shared/songbook
+import ./shared/speaker { Speaker }
+import ./shared/synth { Synth }
+import ./song/coach { Coach }
+import ./song/controls
+import ./song/game
+import ./song/grid { Grid }
+import ./song/hints
+import ./song/keyboard
+import ./song/progress
+import ./song/stray
 
 with Speaker = Synth {}, Hat = Chance {}
 

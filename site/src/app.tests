@@ -1,7 +1,7 @@
 // The answer to the first song is mi la, mi re, sol la, and the last la is its starting note.
 import test_tabs { css, open_tab, wait }
-import ./player { Ear, drawn_notes, icicle, last_heard, tune }
-import ./speaker { Speaker }
+import ./shared/speaker { Speaker }
+import ./testing/player { Ear, drawn_notes, icicle, last_heard, tune }
 
 with test_tabs, Speaker = Ear {}
 

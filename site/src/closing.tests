@@ -1,8 +1,8 @@
 // Closing something once too often never costs a star.
 import random
 import test_tabs { BoundingBox, BrowserTab, css, open_tab, wait }
-import ./player { Ear, icicle, look_up, thaw }
-import ./speaker { Speaker }
+import ./shared/speaker { Speaker }
+import ./testing/player { Ear, icicle, look_up, thaw }
 
 with test_tabs, Speaker = Ear {}
 

@@ -1,11 +1,11 @@
 // The songbook's list of songs, with how far the player has come in each.
 import icons { Icon }
 import widgets/dialog
-import ./game
-import ./lessons
-import ./practice
-import ./progress { Standing }
-import ./songbook { Choir, Song }
+import ./room/lessons
+import ./room/practice
+import ./shared/songbook { Choir, Song }
+import ./song/game
+import ./song/progress { Standing }
 
 pub view Contents(on.close) {
   live by_ear = game.progress_made.awards.count((_, award) => award == :by_ear)

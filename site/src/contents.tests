@@ -1,7 +1,7 @@
 import test_tabs { css, open_tab, role, wait }
-import ./solver { all_answers }
-import ./player { Ear, drawn_notes, is_thawed, look_up, open_song, thaw, tune }
-import ./speaker { Speaker }
+import ./shared/speaker { Speaker }
+import ./testing/player { Ear, drawn_notes, is_thawed, look_up, open_song, thaw, tune }
+import ./testing/solver { all_answers }
 
 with test_tabs, Speaker = Ear {}
 

@@ -1,11 +1,13 @@
 // What a player sees of a damaged save. saved_progress.tests and saved_streaks.tests try many more
 // kinds of damage.
 import test_tabs { css, open_blank_tab, open_tab }
-import ./hat { Hat }
-import ./player { Ear, drawn_notes, is_thawed, look_up, open_song, tells_of_damage, thaw, tune }
-import ./pupil { RiggedHat, drawn_streaks }
-import ./saves
-import ./speaker { Speaker }
+import ./room/hat { Hat }
+import ./shared/speaker { Speaker }
+import ./testing/player {
+  Ear, drawn_notes, is_thawed, look_up, open_song, tells_of_damage, thaw, tune,
+}
+import ./testing/pupil { RiggedHat, drawn_streaks }
+import ./testing/saves
 
 with test_tabs, Speaker = Ear {}, Hat = RiggedHat {}
 

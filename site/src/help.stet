@@ -2,13 +2,13 @@
 import icons { Icon }
 import widgets/dialog
 import widgets/shortcuts
-import ./icicle { Icicle }
-import ./keyboard
-import ./pictures { BellPicture, BirdPicture }
-import ./playback
-import ./room_keys
-import ./scale { Step }
-import ./score
+import ./room/room_keys
+import ./shared/icicle { Icicle }
+import ./shared/pictures { BellPicture, BirdPicture }
+import ./shared/playback
+import ./shared/scale { Step }
+import ./shared/score
+import ./song/keyboard
 
 pub view Help(on.close) {
   <dialog.Dialog class="help" aria-label="How to play" on.close={on.close()}>

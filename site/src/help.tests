@@ -1,6 +1,6 @@
 import test_tabs { css, open_tab, role, wait }
-import ./player { Ear, last_heard }
-import ./speaker { Speaker }
+import ./shared/speaker { Speaker }
+import ./testing/player { Ear, last_heard }
 
 with test_tabs, Speaker = Ear {}
 

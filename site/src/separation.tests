@@ -1,10 +1,10 @@
 // Practice leaves a song alone. Song 2's answer is sol mi, re la, re do.
 import test_tabs { css, open_tab }
-import ./hat { Hat }
-import ./player { Ear, coach, drawn_notes, look_up, open_song, press_all, thaw, tune }
-import ./pupil { RiggedHat, answer, begin, heading, is_in_room, picked }
-import ./saves
-import ./speaker { Speaker }
+import ./room/hat { Hat }
+import ./shared/speaker { Speaker }
+import ./testing/player { Ear, coach, drawn_notes, look_up, open_song, press_all, thaw, tune }
+import ./testing/pupil { RiggedHat, answer, begin, heading, is_in_room, picked }
+import ./testing/saves
 
 with test_tabs, Speaker = Ear {}, Hat = RiggedHat {}
 

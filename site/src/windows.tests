@@ -2,12 +2,12 @@
 // Song 1's answer is mi la, mi re, sol la.
 import random
 import test_tabs { BrowserTab, css, open_blank_tab, open_tab, wait }
-import ./hat { Hat }
-import ./lessons { Drill }
-import ./player { Ear, icicle, look_up, open_song }
-import ./pupil { RiggedHat }
-import ./saves
-import ./speaker { Speaker }
+import ./room/hat { Hat }
+import ./room/lessons { Drill }
+import ./shared/speaker { Speaker }
+import ./testing/player { Ear, icicle, look_up, open_song }
+import ./testing/pupil { RiggedHat }
+import ./testing/saves
 
 with test_tabs, Speaker = Ear {}, Hat = RiggedHat {}
 
