@@ -80,9 +80,9 @@ view TopBar() {
       <input
         type="checkbox"
         role="switch"
-        checked={game.shows_written}
+        checked={game.is_switch_on}
         on.click={if stray.is_stray(event) { event.prevent_default() }}
-        on.change={game.show_written(checked)}
+        on.change={game.set_switch(checked)}
       />
       "Written clues"
     </label>

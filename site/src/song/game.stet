@@ -52,7 +52,7 @@ pub live board = @saved.value.board(@song, @puzzle)
 pub live is_thawed = @board.is_thawed()
 pub live can_undo = @history.can_undo() and not @is_thawed
 pub live can_redo = @history.can_redo() and not @is_thawed
-pub live shows_written = @saved.value.shows_written(@song, @puzzle)
+pub live is_switch_on = @saved.value.is_switch_on(@song, @puzzle)
 pub live reveals_clues = @saved.value.reveals_clues(@song, @puzzle)
 pub live chords_to_practice = @saved.value.chords_to_practice(@song, @puzzle)
 
@@ -138,9 +138,9 @@ pub fn play_tune() { playback.perform(tune.thaw_score(@puzzle)) }
 
 pub fn choose_mode(wanted: Mode) { @mode = wanted }
 
-pub fn show_written(is_shown: Bool) {
+pub fn set_switch(is_on: Bool) {
   (number, seen) = (@song, @board)
-  @keeper.change(it => it.show_written(number, seen, is_shown))
+  @keeper.change(it => it.set_switch(number, seen, is_on))
 }
 
 pub fn is_selected(place: Place) -> Bool { @selected == place and not @is_thawed }

@@ -16,7 +16,9 @@ pub table Standing | label: Str {
   by_ear           | "thawed by ear"
 }
 
-pub data Attempt { work: Work = Work {}, had_help: Bool = false, shows_written: Bool = false }
+// `saved_switch` is how the Written clues switch was left, which may no longer count. To know
+// whether the switch is on, ask `Progress.is_switch_on`.
+pub data Attempt { work: Work = Work {}, had_help: Bool = false, saved_switch: Bool = false }
 
 // Help is put on record before it's shown, so the star's rule needn't know how a player came by it.
 pub type Progress {
@@ -45,7 +47,7 @@ pub type Progress {
     }
   }
   // Only asking for help puts it on record.
-  claim every method except [take_hint, show_written, note_help] {
+  claim every method except [take_hint, set_switch, note_help] {
     every song: Song {
       if @had_help(song) { (old self).had_help(song) }
     }
@@ -60,7 +62,7 @@ pub type Progress {
   claim every method except [dismiss_damage] { @was_damaged == old @was_damaged }
 
 pub Award is Json
-pub Attempt is Json
+pub Attempt is Json { saved_switch as "shows_written" }
 
 // Earlier releases had one switch for the written clues of every song.
 pub Progress is Json { removed = ["shows_written"] }
@@ -138,47 +140,53 @@ pub fn Progress.dismiss_damage(edit self) {
   @was_damaged = false
 }
 
-// Whether a song's switch is on. It costs nothing on a thawed grid, so it's off again if damage to
-// the save has frozen that grid.
-pub fn Progress.shows_written(self, song: Song, puzzle: Puzzle) -> Bool {
-  @attempt(song).shows_written and (@had_help(song) or @board(song, puzzle).is_thawed())
+// Whether a song's Written clues switch is on. It costs nothing on a thawed grid, so it's off again
+// if damage to the save has frozen that grid.
+pub fn Progress.is_switch_on(self, song: Song, puzzle: Puzzle) -> Bool {
+  @attempt(song).saved_switch and (@had_help(song) or @board(song, puzzle).is_thawed())
+}
+
+// A song's attempt, with its switch as the player sees it. Help and moves start from this, since a
+// saved switch that doesn't count would otherwise come on at a hint or a thaw.
+fn Progress.attempt_as_seen(self, song: Song, puzzle: Puzzle) -> Attempt {
+  Attempt { ..@attempt(song), saved_switch: @is_switch_on(song, puzzle) }
 }
 
 // Sets the switch of a song whose board a tab has `seen`. If that had thawed, the press has to cost
 // nothing, so it's dropped if another tab has frozen the song again.
-pub fn Progress.show_written(edit self, song: Song, seen: Board, is_shown: Bool) {
+pub fn Progress.set_switch(edit self, song: Song, seen: Board, is_on: Bool) {
   spec is_frozen = not (old self).board(song, seen.puzzle).is_thawed()
   claim if is_frozen and seen.is_thawed() {
     identical(self, old self)
   } else {
-    @shows_written(song, seen.puzzle) == is_shown
+    @is_switch_on(song, seen.puzzle) == is_on
   }
 
   claim @had_help(song)
-    == ((old self).had_help(song) or (is_shown and is_frozen and not seen.is_thawed()))
+    == ((old self).had_help(song) or (is_on and is_frozen and not seen.is_thawed()))
   claim differs_only_in(song, old self, self)
 
   if not @board(song, seen.puzzle).is_thawed() {
     if seen.is_thawed() { return }
-    if is_shown { @note_help(song) }
+    if is_on { @note_help(song, seen.puzzle) }
   }
 
-  @attempts.get_or_insert(song, Attempt {}).shows_written = is_shown
+  @attempts.get_or_insert(song, Attempt {}).saved_switch = is_on
 }
 
 // Whether a song's clues may be drawn in writing. Once it has thawed, they have nothing to hide.
 pub fn Progress.reveals_clues(self, song: Song, puzzle: Puzzle) -> Bool {
   claim if result { @had_help(song) or @board(song, puzzle).is_thawed() }
-  claim result == (@shows_written(song, puzzle) or @board(song, puzzle).is_thawed())
+  claim result == (@is_switch_on(song, puzzle) or @board(song, puzzle).is_thawed())
 
-  (@attempt(song).shows_written and @had_help(song)) or @board(song, puzzle).is_thawed()
+  @is_switch_on(song, puzzle) or @board(song, puzzle).is_thawed()
 }
 
 // The chords of a song that the practice room may name, which are all of them or none. A song keeps
 // its award when it's frozen again, but its chords are then clues once more.
 pub fn Progress.chords_to_practice(self, song: Song, puzzle: Puzzle) -> List<List<Note>> {
   spec is_thawed = @board(song, puzzle).is_thawed()
-  claim if @standing(song) is :thawed | :by_ear and (is_thawed or @shows_written(song, puzzle)) {
+  claim if @standing(song) is :thawed | :by_ear and (is_thawed or @is_switch_on(song, puzzle)) {
     result == puzzle.clues.chords
   } else {
     result.is_empty()
@@ -192,18 +200,16 @@ pub fn Progress.chords_to_practice(self, song: Song, puzzle: Puzzle) -> List<Lis
 
 pub fn Progress.take_hint(edit self, song: Song, puzzle: Puzzle) -> Hint? {
   claim if result is none { identical(self, old self) } else { @had_help(song) }
-  claim @shows_written(song, puzzle) == (old self).shows_written(song, puzzle)
+  claim @is_switch_on(song, puzzle) == (old self).is_switch_on(song, puzzle)
   claim differs_only_in(song, old self, self)
 
   hint = try hints.hint_for(@board(song, puzzle))
-  @note_help(song)
+  @note_help(song, puzzle)
   hint
 }
 
-// Until a frozen song has had help its switch is off, whatever was saved.
-fn Progress.note_help(edit self, song: Song) {
-  if @had_help(song) { return }
-  @attempts[song] = Attempt { ..@attempt(song), had_help: true, shows_written: false }
+fn Progress.note_help(edit self, song: Song, puzzle: Puzzle) {
+  @attempts[song] = Attempt { ..@attempt_as_seen(song, puzzle), had_help: true }
 }
 
 // Saves a move that turned the work that a tab had `seen` into `board`. A thawed grid is left
@@ -221,14 +227,13 @@ pub fn Progress.record(edit self, song: Song, seen: Work, board: Board) {
 
   claim @awards.has(song) == ((old @awards).has(song) or thaws)
   claim @has_star(song) == ((old self).has_star(song) or (thaws and is_unaided))
-  claim @shows_written(song, board.puzzle) == (old self).shows_written(song, board.puzzle)
+  claim @is_switch_on(song, board.puzzle) == (old self).is_switch_on(song, board.puzzle)
   claim differs_only_in(song, old self, self)
 
   if @attempt(song).work != seen or @board(song, board.puzzle).is_thawed() { return }
-  (had_help, shows_written) = (@had_help(song), @shows_written(song, board.puzzle))
-  @attempts[song] = Attempt { work: board.work, had_help, shows_written }
+  @attempts[song] = Attempt { ..@attempt_as_seen(song, board.puzzle), work: board.work }
   if board.is_thawed() and @awards.get(song) != some(:by_ear) {
-    @awards[song] = if had_help { :thawed } else { :by_ear }
+    @awards[song] = if @had_help(song) { :thawed } else { :by_ear }
   }
 }
 

@@ -26,10 +26,10 @@ fn song_in(node: Node) -> Song? { Song.of(try readable<Int>(node)) }
 
 fn attempt_in(node: Node) -> Attempt {
   work = readable<Work>(node.at("work"))
-  shows_written = node.at("shows_written").as_bool() else false
+  saved_switch = node.at("shows_written").as_bool() else false
 
   // If the record of help can't be read, a switch that's on still tells of some. But without the
   // work, it may have been turned on for nothing, in a grid that had thawed.
-  had_help = node.at("had_help").as_bool() else (shows_written and work is not none)
-  Attempt { work: work else Work {}, had_help, shows_written }
+  had_help = node.at("had_help").as_bool() else (saved_switch and work is not none)
+  Attempt { work: work else Work {}, had_help, saved_switch }
 }

@@ -8,7 +8,7 @@ import ../testing/saves { junk }
 // a mark of each kind.
 fn played() -> Progress {
   var progress = Progress()
-  progress.show_written(2, Board { puzzle: compose(2) }, true)
+  progress.set_switch(2, Board { puzzle: compose(2) }, true)
   for song in 1..=2 {
     var board = Board { puzzle: compose(song) }
     for spot in board.clues().spots() {
