@@ -33,13 +33,6 @@ body {
   color: var(--snow);
 }
 
-dialog header {
-  display: flex;
-  flex-wrap: nowrap;
-  align-items: start;
-  justify-content: space-between;
-}
-
 dialog h2 {
   font-family: var(--font-heading);
   font-size: 1.7rem;

@@ -23,7 +23,7 @@ h1 {
   font-style: italic;
 }
 
-/* The switch costs a star, so it keeps to the left, and every dialog has its Close on the right. */
+/* The switch costs a star, so it keeps to the left, and title_bar.stet has Close on the right. */
 header label {
   margin-inline-end: auto;
   white-space: nowrap;

@@ -21,7 +21,7 @@ import ./song/grid { Grid }
 import ./song/hints
 import ./song/keyboard
 import ./song/progress
-import ./song/stray
+import ./song/repeats
 
 with Speaker = Synth {}, Hat = Chance {}
 
@@ -49,26 +49,28 @@ view Page() {
   // The room keeps its keys to itself, but a browser may have let the focus fall out of it.
   <div class="page" on.keydown={if practice.stage is :closed { keyboard.handle(event) }}>
     <Scenery is_dawn={game.is_thawed}/>
-    <div on.pointerup={stray.note_press_on_page()}>
-      <TopBar/>
-      if game.progress_made.was_damaged or practice.learned.was_damaged { <DamageNotice/> }
-    </div>
-    <main on.pointerup={stray.note_press_on_page()}>
-      <hgroup>
-        <p>"Song {game.song} of {songbook.song_count}"</p>
-        <h2>{songbook.title(game.song)}</h2>
-      </hgroup>
-      <div class="stage"><Grid/></div>
-      <Desk/>
-    </main>
-    <div on.pointerup={stray.note_press_in_dialog(event)}>
+    <repeats.BeneathDialogs>
+      <div>
+        <TopBar/>
+        if game.progress_made.was_damaged or practice.learned.was_damaged { <DamageNotice/> }
+      </div>
+      <main>
+        <hgroup>
+          <p>"Song {game.song} of {songbook.song_count}"</p>
+          <h2>{songbook.title(game.song)}</h2>
+        </hgroup>
+        <div class="stage"><Grid/></div>
+        <Desk/>
+      </main>
+    </repeats.BeneathDialogs>
+    <repeats.Dialogs>
       if @overlay == some(:songbook) { <Contents on.close={@overlay = none}/> }
       if @overlay == some(:help) { <Help on.close={@overlay = none}/> }
       if practice.stage is not :closed {
         <Room song_title={songbook.title(game.song)} song={:song(game.chords_to_practice)}/>
       }
       <dialog.ConfirmDialog/>
-    </div>
+    </repeats.Dialogs>
     <tooltips.Tooltips/>
   </div>
 }
@@ -81,7 +83,7 @@ view TopBar() {
         type="checkbox"
         role="switch"
         checked={game.is_switch_on}
-        on.click={if stray.is_stray(event) { event.prevent_default() }}
+        on.click={if repeats.is_repeat(event) { event.prevent_default() }}
         on.change={game.set_switch(checked)}
       />
       "Written clues"

@@ -4,6 +4,7 @@ import widgets/dialog
 import ./room/lessons
 import ./room/practice
 import ./shared/songbook { Choir, Song }
+import ./shared/title_bar { TitleBar }
 import ./song/game
 import ./song/progress { Standing }
 
@@ -11,17 +12,14 @@ pub view Contents(on.close) {
   live by_ear = game.progress_made.awards.count((_, award) => award == :by_ear)
 
   <dialog.Dialog class="contents" aria-label="Songbook" on.close={on.close()}>
-    <header>
+    <TitleBar on.close={on.close()}>
       <hgroup>
         <h2>"Songbook"</h2>
         <p id="tally">
           "{game.progress_made.awards.size} of {songbook.song_count} thawed, {@by_ear} by ear"
         </p>
       </hgroup>
-      <button class="ghost icon" aria-label="Close" on.click={on.close()}>
-        <Icon name={icons.x}/>
-      </button>
-    </header>
+    </TitleBar>
     for choir in Choir.all {
       lesson = lessons.for_choir(choir)
       <h3>

@@ -8,19 +8,17 @@ import ./shared/pictures { BellPicture, BirdPicture }
 import ./shared/playback
 import ./shared/scale { Step }
 import ./shared/score
+import ./shared/title_bar { TitleBar }
 import ./song/keyboard
 
 pub view Help(on.close) {
   <dialog.Dialog class="help" aria-label="How to play" on.close={on.close()}>
-    <header>
+    <TitleBar on.close={on.close()}>
       <hgroup>
         <h2>"How to play"</h2>
         <p>"Give every icicle its note, and the choir thaws into a tune."</p>
       </hgroup>
-      <button class="ghost icon" aria-label="Close" on.click={on.close()}>
-        <Icon name={icons.x}/>
-      </button>
-    </header>
+    </TitleBar>
     <Lessons/>
     <details>
       <summary>"Keys"</summary>

@@ -16,7 +16,7 @@
   background: linear-gradient(var(--night), #1b2f6b) var(--night);
 }
 
-.room > header {
+.title-bar {
   align-items: center;
   margin: 0;
   padding: 0.5rem var(--gutter);

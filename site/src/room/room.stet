@@ -9,6 +9,7 @@ import ./round { Round, question_count }
 import ./streaks
 import ./teacher { LessonPicture }
 import ./topic { Topic }
+import ../shared/title_bar { TitleBar }
 
 // `song` has no chords unless the open song's may be practiced.
 pub view Room(song_title: Str, song: Topic) {
@@ -31,17 +32,14 @@ pub view Room(song_title: Str, song: Topic) {
       if practice.stage is :asking(current) { question.keep_focus_onward(current, event) }
     }
   >
-    <header>
+    <TitleBar class="title-bar" on.close={practice.leave()}>
       <h2>"Practice"</h2>
       if practice.stage is :asking(current) | :over(current) {
         <button class="ghost" on.click={practice.show_lessons(current.topic)}>
           <Icon name={icons.arrow_left}/>"Lessons"
         </button>
       }
-      <button class="ghost icon" aria-label="Close" on.click={practice.leave()}>
-        <Icon name={icons.x}/>
-      </button>
-    </header>
+    </TitleBar>
     <div class="floor">
       match practice.stage {
         :closed => {}

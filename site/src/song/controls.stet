@@ -2,7 +2,7 @@
 import icons { Icon }
 import widgets/dialog
 import ./game { Mode }
-import ./stray
+import ./repeats
 import ../shared/bars { Bar, Bars }
 import ../shared/scale { Note }
 import ../shared/songbook { Song }
@@ -40,7 +40,7 @@ pub view Tools() {
       <Icon name={icons.redo_2}/>"Redo"
     </button>
     <button class="ghost" on.click={game.clear()}><Icon name={icons.eraser}/>"Clear"</button>
-    <button class="ghost" on.click={if not stray.is_stray(event) { game.ask_for_hint() }}>
+    <button class="ghost" on.click={if not repeats.is_repeat(event) { game.ask_for_hint() }}>
       <Icon name={icons.lightbulb}/>"Hint"
     </button>
     <button class="ghost" on.click={game.start_over()}>
