@@ -1,4 +1,5 @@
 @import "stet/look";
+@import "./layouts.css";
 
 @palette { color: #6cc4f5 }
 
@@ -55,17 +56,6 @@ button {
     animation: none !important;
     transition: none !important;
   }
-}
-
-/* An icicle that a hint or an arrow key reaches has to scroll clear of the desk, at its tallest. */
-@media (max-width: 60rem) and (orientation: portrait), (width < 35.5rem) {
-  html { scroll-padding-bottom: 19rem; }
-}
-
-/* In a short window only a hint's words cover the grid, and they have to leave room for an icicle. */
-@media (width < 35.5rem) and (height < 27rem) {
-  html { scroll-padding-bottom: 0; }
-  html:has(.tone-hint) { scroll-padding-bottom: min(9.5rem, 100dvh - 4.5rem); }
 }
 
 /* The song's scroll bar would lie over the edge of the practice room. */

@@ -76,7 +76,7 @@ view Page() {
 }
 
 view TopBar() {
-  <header>
+  <header class="top-bar">
     <h1>"The Icicle Choir"</h1>
     <label>
       <input

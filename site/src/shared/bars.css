@@ -24,10 +24,3 @@
 
 .note.ringing { filter: drop-shadow(0 0 0.6rem var(--tint)); }
 .note:active { translate: 0 2px; }
-
-@media (max-width: 60rem) {
-  .notes {
-    --longest: 3.9rem;
-    --shorter-by: 0.28rem;
-  }
-}

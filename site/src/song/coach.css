@@ -8,12 +8,3 @@ p {
 .tone-hint { color: var(--gold); }
 .tone-trouble { color: var(--alarm); }
 .tone-joy { color: var(--gold); font-size: 1.1rem; min-height: 4.2rem; }
-
-@media (max-width: 60rem) {
-  p,
-  .tone-joy {
-    min-height: 2lh;
-    font-size: 0.8rem;
-    line-height: 1.3;
-  }
-}

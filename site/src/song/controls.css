@@ -1,3 +1,4 @@
+/* These buttons have to fit the drawer, whose height layouts.css counts on. */
 .modes {
   display: grid;
   grid-template-columns: repeat(3, 1fr);

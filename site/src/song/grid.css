@@ -1,5 +1,7 @@
 /* The cells share whatever room the window has, within limits that keep them easy to press. */
 .grid {
+  /* The height that the grid has to leave for everything else. */
+  --around-grid: 12.5rem;
   --cell-height: clamp(5.25rem, (100dvh - var(--around-grid)) / var(--rows), 10.5rem);
   --cell-width: min(var(--cell-height) * 1.25, (100cqw - var(--clue-width) - var(--echo-width)) / var(--columns));
   --clue-width: 7rem;
@@ -121,13 +123,6 @@
   color: var(--ink);
   font-size: 0.7rem;
   font-weight: 700;
-}
-
-@media (max-width: 60rem) {
-  .grid {
-    --clue-width: 4.9rem;
-    --echo-width: 2rem;
-  }
 }
 
 @media (forced-colors: active) {

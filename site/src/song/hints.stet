@@ -4,7 +4,8 @@ import ../shared/clues { Clues, Spot, has_shape, obeys }
 import ../shared/deduce { Objection, Options }
 import ../shared/scale { Note, Step, names }
 
-// `nudge` says where to look, and `explanation` gives the note away.
+// `nudge` says where to look, and `explanation` gives the note away. On a phone, layouts.css leaves
+// room for the longest of these, so look there before you make one longer.
 pub data Hint { spot: Spot, nudge: Text, explanation: Text }
 
 // A true hint is about an icicle that isn't right yet. Each part says which, since the player may

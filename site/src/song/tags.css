@@ -63,9 +63,3 @@ b {
   box-shadow: 0 0 1rem var(--gold);
   color: var(--ink);
 }
-
-/* The grid is at its narrowest on a small phone, or beside the desk. */
-@media (max-width: 23rem), (35.5rem <= width <= 41rem) and (orientation: landscape) {
-  .step { padding-inline: 0.15em; }
-  .step :global(svg) { display: none; }
-}
