@@ -93,7 +93,7 @@
   .drawer :is(.modes, .encore) button { padding-inline: 0.25rem; font-size: 0.875rem; }
 }
 
-/* Short. The desk would cover the grid, so it waits below, and only a hint's words stay in sight. */
+/* Short. The desk would cover the grid, so it waits below, and only a hint stays in sight. */
 @media (width < 35.5rem) and (height < 27rem) {
   :root { scroll-padding-bottom: 0; }
   .page .desk { position: static; }

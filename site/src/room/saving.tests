@@ -1,6 +1,6 @@
 // Streaks across reloads and tabs.
 import random
-import test_tabs { BrowserTab, css, open_tab }
+import test_tabs { css, open_tab }
 import ./hat { Hat }
 import ./lessons { Drill }
 import ../shared/speaker { Speaker }

@@ -1,7 +1,7 @@
 // "This song's chords". Song 1's answer is mi la, mi re, sol la.
 import test_tabs { BrowserTab, css, open_tab }
 import ./hat { Hat }
-import ./lessons { Drill, Lesson }
+import ./lessons { Lesson }
 import ../shared/speaker { Speaker }
 import ../testing/player { Ear, freeze_again, last_heard, look_up, open_song, thaw }
 import ../testing/pupil {

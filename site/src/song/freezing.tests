@@ -1,7 +1,7 @@
 // A finished grid is cleared only after the player has agreed to it.
-import test_tabs { BrowserTab, css, open_tab, role }
+import test_tabs { BrowserTab, css, open_tab }
 import ../shared/speaker { Speaker }
-import ../testing/player { Ear, drawn_notes, icicle, is_thawed, look_up, thaw }
+import ../testing/player { Ear, drawn_notes, is_thawed, look_up, thaw }
 import ../testing/saves
 
 with test_tabs, Speaker = Ear {}
