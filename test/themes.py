@@ -52,11 +52,12 @@ def is_filled(tab, dot):
 
 def song_showing_through(tab):
     """How many pixels change when the song is taken away."""
-    # Chromium paints the first picture a little differently from the rest.
-    _, before = picture(tab, ".room"), picture(tab, ".room")
-    tab.run("hideSong", True)
-    after = picture(tab, ".room")
-    tab.run("hideSong", False)
+    # Chromium may paint the first two pictures a little differently, so those are taken again.
+    for _ in range(2):
+        before = picture(tab, ".room")
+        tab.run("hideSong", True)
+        after = picture(tab, ".room")
+        tab.run("hideSong", False)
     return tab.run("pixelsApart", before, after, 1)
 
 
